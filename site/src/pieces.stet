@@ -1,0 +1,69 @@
+// A piece of food, and what the blades and the heat do to one.
+import ./food { Bites, Doneness, Ingredient }
+import ./grid { Flame, Line, Square }
+import ./strokes { Stroke }
+
+// `heat` counts the steps that it has cooked.
+pub data Piece { ingredient: Ingredient, bites: Bites, square: Square, heat: Int = 0 }
+
+pub fn Piece.doneness(self) -> Doneness { @ingredient.doneness(@heat) }
+
+pub fn Piece.bites_of(self, ingredient: Ingredient) -> Int {
+  if @ingredient == ingredient { @bites } else { 0 }
+}
+
+// How many bites of an ingredient there are, however it has been cut up.
+pub fn amount(pieces: [Piece], ingredient: Ingredient) -> Int {
+  pieces.sum(piece => piece.bites_of(ingredient))
+}
+
+// The halves fall on either side of the line. One that would fall off the griddle stays at the rim.
+fn Piece.chopped(self, line: Line) -> List<Piece> {
+  spec is_halved = @square.index(line.axis) == line.index and @bites > 1
+  claim if not is_halved { result == [self] }
+  claim if is_halved {
+    result.size == 2 and every half in result { half.bites * 2 == @bites }
+  }
+
+  if line.distance_to(@square) > 0 or @bites == 1 { return [self] }
+  half = Piece { ..self, bites: @bites / 2 }
+  [half.moved_to(line.shifted(-1)), half.moved_to(line.shifted(1))]
+}
+
+fn Piece.swept(self, line: Line, reach: Int) -> Piece {
+  spec is_between = line.index - reach <= @square.index(line.axis) <= line.index + reach
+  claim if is_between { result.square.index(line.axis) == line.index } else { result == self }
+  claim result == Piece { ..self, square: result.square }
+
+  if line.distance_to(@square) <= reach { @moved_to(line) } else { self }
+}
+
+fn Piece.moved_to(self, line: Line) -> Piece { Piece { ..self, square: @square.moved_to(line) } }
+
+// What the blades leave of this piece, before the heat gets to it.
+pub fn Piece.struck(self, stroke: Stroke) -> List<Piece> {
+  claim every ingredient: Ingredient { amount(result, ingredient) == @bites_of(ingredient) }
+  claim every part in result { part.ingredient == @ingredient and part.heat == @heat }
+  claim if @bites == 1 { result.size == 1 }
+
+  match stroke {
+    :chop(line) => @chopped(line)
+    :sweep(line, reach) => [@swept(line, reach)]
+  }
+}
+
+fn Piece.heated(self, flame: Flame) -> Piece {
+  if flame.heats(@square) { Piece { ..self, heat: @heat + 1 } } else { self }
+}
+
+// What one whole move makes of this piece: the blades strike, and then it cooks where it rests.
+pub fn Piece.after(self, stroke: Stroke, flame: Flame) -> List<Piece> {
+  claim every ingredient: Ingredient { amount(result, ingredient) == @bites_of(ingredient) }
+  claim every part in result {
+    part.heat == @heat + (if flame.heats(part.square) { 1 } else { 0 })
+  }
+
+  claim if @bites == 1 { result.size == 1 }
+
+  @struck(stroke).map(part => part.heated(flame))
+}
