@@ -1,0 +1,67 @@
+// Judges whether the heaps on a griddle can be served.
+import ./food { Doneness, Ingredient }
+import ./grid { Square, squares }
+import ./pieces { Piece, amount }
+
+// All that's on one square. Each heap becomes one serving.
+pub data Heap { square: Square, pieces: List<Piece> }
+
+fn pieces_on(all: [Piece], square: Square) -> List<Piece> {
+  all.filter(piece => piece.square == square)
+}
+
+fn is_occupied(all: [Piece], square: Square) -> Bool { all.any(piece => piece.square == square) }
+
+fn count_heaps(all: [Piece]) -> Int { squares.count(square => is_occupied(all, square)) }
+
+pub fn heaps(all: [Piece]) -> List<Heap> {
+  occupied = squares.filter(square => is_occupied(all, square))
+  occupied.map(square => Heap { square, pieces: pieces_on(all, square) })
+}
+
+fn amount_on(all: [Piece], square: Square, ingredient: Ingredient) -> Int {
+  all.sum(piece => if piece.square == square { piece.bites_of(ingredient) } else { 0 })
+}
+
+fn are_alike(all: [Piece], one: Square, other: Square) -> Bool {
+  claim result == every ingredient: Ingredient {
+    amount_on(all, one, ingredient) == amount_on(all, other, ingredient)
+  }
+
+  Ingredient.all.all(
+    ingredient => amount_on(all, one, ingredient) == amount_on(all, other, ingredient)
+  )
+}
+
+pub fn heaps_match(all: [Piece]) -> Bool {
+  first = all.first() else return true
+  all.all(piece => are_alike(all, piece.square, first.square))
+}
+
+pub fn count(all: [Piece], doneness: Doneness) -> Int {
+  all.count(piece => piece.doneness() == doneness)
+}
+
+pub fn can_serve(all: [Piece], plates: Int) -> Bool {
+  spec is_cooked = every piece in all {
+    piece.ingredient.cooked_at <= piece.heat < piece.ingredient.burned_at
+  }
+
+  spec is_fair = every one in all {
+    every other in all {
+      every ingredient: Ingredient {
+        amount_on(all, one.square, ingredient) == amount_on(all, other.square, ingredient)
+      }
+    }
+  }
+
+  spec heap_count = squares.count(square => all.any(piece => piece.square == square))
+  claim result == (is_cooked and is_fair and heap_count == plates)
+
+  all.all(piece => piece.doneness() == :cooked) and heaps_match(all) and count_heaps(all) == plates
+}
+
+// No heap can be left behind on a square that isn't counted.
+pub proof fn every_square_is_listed(square: Square) {
+  claim squares.has(square) and squares.size == 25
+}
