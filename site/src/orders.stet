@@ -1,0 +1,147 @@
+// The night's orders, from the easiest to the hardest.
+import ./food { Ingredient }
+import ./grid { Flame }
+import ./griddle { Griddle }
+import ./notation
+import ./pieces { amount }
+import ./servings
+import ./strokes { Stroke }
+
+// `id` names the order in saved scores and in links. `recipe` is the head cook's way to serve it.
+pub data Order {
+  key id: Text,
+  title: Text,
+  note: Text,
+  plates: Int,
+  start: Griddle,
+  recipe: List<Stroke>,
+}
+
+pub data Share { key ingredient: Ingredient, bites: Int }
+
+pub fn Order.par(self) -> Int { @recipe.size }
+
+// What each plate has to get.
+pub fn Order.shares(self) -> List<Share> {
+  all = Ingredient.all.map(ingredient => Share {
+    ingredient,
+    bites: amount(@start.pieces, ingredient) / @plates,
+  })
+
+  all.filter(share => share.bites > 0)
+}
+
+pub fn Order.is_served_by(self, played: [Stroke]) -> Bool {
+  servings.can_serve(@start.after_all(played).pieces, @plates)
+}
+
+pub fn Order.stars_for(self, stroke_count: Int) -> Int {
+  if stroke_count <= @par() { 3 } else if stroke_count <= @par() + 2 { 2 } else { 1 }
+}
+
+fn lay(flame: Flame, layout: Str) -> Griddle {
+  Griddle(flame, notation.read_pieces(layout) else panic("an order's pieces are misspelled"))
+}
+
+fn steps(text: Str) -> List<Stroke> {
+  notation.read_strokes(text) else panic("an order's recipe is misspelled")
+}
+
+pub const menu: List<Order> = [
+  Order {
+    id: "plain",
+    title: "Plain, for two",
+    note: "Tap the letter C on the rim to chop down that column. The halves land on either side.",
+    plates: 2,
+    start: lay(:medium, "roti 8 C3"),
+    recipe: steps("xC"),
+  },
+  Order {
+    id: "egg",
+    title: "Egg kottu",
+    note: "Drag from the roti to the center. The other blade mirrors yours, and brings the egg. Then chop.",
+    plates: 2,
+    start: lay(:high, "roti 8 A3, egg 4 E3"),
+    recipe: steps("sC2-xC"),
+  },
+  Order {
+    id: "low",
+    title: "Low on gas",
+    note: "Only the center square is hot tonight, and the egg needs two strokes there.",
+    plates: 2,
+    start: lay(:low, "roti 8 A3, egg 4 C1, leek 2 E5"),
+    recipe: steps("s32-sC2-xC"),
+  },
+  Order {
+    id: "carrot",
+    title: "Carrots first",
+    note: "Carrot is slow and leek is quick. Give one a head start.",
+    plates: 2,
+    start: lay(:medium, "roti 8 C1, carrot 4 A3, leek 2 E3"),
+    recipe: steps("sB1-sC2-s21-xC"),
+  },
+  Order {
+    id: "family",
+    title: "Family table",
+    note: "One chop can cross two heaps. Mind what you gather first.",
+    plates: 4,
+    start: lay(:low, "roti 8 B2, egg 4 D2, leek 4 C5"),
+    recipe: steps("sC1-s31-s32-xC-x3"),
+  },
+  Order {
+    id: "three",
+    title: "Three in a tuk-tuk",
+    note: "Halving never makes thirds, so don't put everything in one heap.",
+    plates: 3,
+    start: lay(:high, "roti 4 A1, roti 4 C1, roti 4 E1, egg 4 B5, egg 2 E5"),
+    recipe: steps("sB1-s32-sD1-xB"),
+  },
+  Order {
+    id: "chili",
+    title: "Two small chilies",
+    note: "A single bite can't be halved, and chili burns on its second step.",
+    plates: 2,
+    start: lay(:medium, "roti 8 C3, egg 4 C1, chili 1 A5, chili 1 E5"),
+    recipe: steps("s21-xC-sB1-sD1-s32"),
+  },
+  Order {
+    id: "cricket",
+    title: "After the cricket",
+    note: "Chop along the rim, and one half stays where it is.",
+    plates: 6,
+    start: lay(:medium, "roti 8 B3, roti 4 E2, leek 4 C1, leek 2 D5"),
+    recipe: steps("xE-sC2-xC-s32-x3"),
+  },
+  Order {
+    id: "slow",
+    title: "Slow and fiery",
+    note: "The carrot needs three steps on the one hot square. The chili can stand just one.",
+    plates: 2,
+    start: lay(:low, "roti 8 B4, egg 4 D2, carrot 2 A1, chili 2 E5"),
+    recipe: steps("sB1-sC1-s32-xB-sC2-xC"),
+  },
+  Order {
+    id: "fifth",
+    title: "The fifth friend",
+    note: "Someone came late. Their share is already cut, out on the rim.",
+    plates: 5,
+    start: lay(:high, "roti 8 B3, roti 2 E1, egg 4 D3, egg 1 E5"),
+    recipe: steps("xE-sD2-xD-sA2-s32-x3"),
+  },
+  Order {
+    id: "shift",
+    title: "The night shift",
+    note: "Double roti all round, and nobody goes without chili.",
+    plates: 4,
+    start: lay(:medium, "roti 8 A3, roti 8 E3, egg 4 C1, chili 2 B5, chili 2 D5"),
+    recipe: steps("s21-xC-sB1-sD1-s32-x3"),
+  },
+  Order {
+    id: "special",
+    title: "House special",
+    note: "Everything at once, and the roti is already on the heat. The whole street is listening.",
+    plates: 4,
+    start: lay(:medium, "roti 8 C3, egg 4 A1, leek 4 E1, carrot 4 A5, chili 4 E5"),
+    recipe: steps("sB1-s32-xC-x3-sC2-xC"),
+  },
+]
