@@ -8,6 +8,8 @@ pub data Piece { ingredient: Ingredient, bites: Bites, square: Square, heat: Int
 
 pub fn Piece.doneness(self) -> Doneness { @ingredient.doneness(@heat) }
 
+pub fn Piece.is_about_to_burn(self) -> Bool { @heat == @ingredient.burned_at - 1 }
+
 pub fn Piece.bites_of(self, ingredient: Ingredient) -> Int {
   if @ingredient == ingredient { @bites } else { 0 }
 }

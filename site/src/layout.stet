@@ -1,0 +1,74 @@
+// Where things are in the picture. It's always `size` units wide and high, whatever the screen.
+import math { tau }
+import ./grid { Axis, Square, side }
+import ./pieces { Piece }
+
+pub const cell = 120.0
+pub const rim = 64.0
+pub const surface = cell * F64(side)
+pub const size = surface + 2.0 * rim
+
+pub data Point { x: F64, y: F64 }
+
+pub const origin = Point { x: 0.0, y: 0.0 }
+pub const center = Point { x: size / 2.0, y: size / 2.0 }
+
+pub fn blend(from: F64, to: F64, share: F64) -> F64 { from + (to - from) * share }
+
+pub fn Point.toward(self, other: Point, share: F64) -> Point {
+  Point { x: blend(@x, other.x, share), y: blend(@y, other.y, share) }
+}
+
+pub fn Point.stepped(self, angle: F64, distance: F64) -> Point {
+  Point { x: @x + angle.cos() * distance, y: @y + angle.sin() * distance }
+}
+
+// The coordinate that says which row, or which column, the point is in.
+pub fn Point.across(self, axis: Axis) -> F64 {
+  if axis == :row { @y } else { @x }
+}
+
+pub fn middle_of(index: Int) -> F64 { rim + cell * (F64(index) + 0.5) }
+
+pub fn center_of(square: Square) -> Point {
+  Point { x: middle_of(square.column), y: middle_of(square.row) }
+}
+
+// A number from 0 to 1 that looks random, but is the same for a seed in every frame.
+pub fn scatter(seed: Int) -> F64 {
+  wave = (F64(seed) * 12.9898 + 4.1).sin() * 43758.5453
+  wave - wave.floor()
+}
+
+// A piece as it's drawn.
+pub data Pose { piece: Piece, at: Point, radius: F64, angle: F64 }
+
+// Gives each piece a place in its heap, in the same order as the pieces.
+pub fn arrange(all: [Piece]) -> List<Pose> {
+  List.filled_by(all.size, i => {
+    piece = all[i]
+    rank = all[..i].count(other => other.square == piece.square)
+    pose_in_heap(piece, rank, all.count(other => other.square == piece.square))
+  })
+}
+
+fn pose_in_heap(piece: Piece, rank: Int, crowd: Int) -> Pose {
+  seed = piece.square.column * 7 + piece.square.row * 31 + rank * 3
+  squeeze = if crowd == 1 { 1.0 } else { max(0.6, 0.92 - 0.03 * F64(crowd)) }
+  Pose {
+    piece,
+    at: place_in_heap(center_of(piece.square), rank, crowd),
+    radius: (13.0 + 13.0 * F64(piece.bites).sqrt()) * squeeze,
+    angle: (scatter(seed) - 0.5) * 1.6,
+  }
+}
+
+// A few pieces make a ring, and more make a sunflower's spiral, so that none is hidden.
+fn place_in_heap(middle: Point, rank: Int, crowd: Int) -> Point {
+  golden_angle = 2.39996
+  match crowd {
+    1 => middle
+    2..=6 => middle.stepped(3.5 + tau * F64(rank) / F64(crowd), 14.0 + 3.0 * F64(crowd))
+    else => middle.stepped(golden_angle * F64(rank), 44.0 * ((F64(rank) + 0.5) / F64(crowd)).sqrt())
+  }
+}
