@@ -12,7 +12,8 @@
   --board: clamp(22rem, min(100dvh - 13rem, 100vw - 41rem), 52rem);
 }
 
-body {
+.stall {
+  min-height: 100dvh;
   background: radial-gradient(ellipse at 50% 40%, #3a2114, #150f0d 75%) fixed #150f0d;
   color: var(--cream);
 }
@@ -52,6 +53,9 @@ canvas {
   aspect-ratio: 1;
   border-radius: 4.7%;
   box-shadow: 0 1rem 3rem rgb(0 0 0 / 0.6);
+  cursor: grab;
   touch-action: none;
   user-select: none;
 }
+
+canvas.aiming { cursor: pointer }

@@ -1,10 +1,10 @@
-import ./board { Board }
+import ./stove { Stove }
 
 view Page() {
   <div class="stall dark">
     <header><h1>"Two Scrapers, " <span>"One Griddle"</span></h1></header>
     <main>
-      <section class="stove" aria-label="Stove"><Board/></section>
+      <Stove/>
     </main>
   </div>
 }

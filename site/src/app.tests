@@ -1,11 +1,66 @@
-import test_tabs { css, open_tab }
+import test_tabs { css, wait }
+import ./player { chop, color_of, drawn_in_row, hold, locate, open_stall, point, said, sweep }
 
 with test_tabs
 
+const untouched = "Tap a mark on the rim to chop. Drag across the iron to sweep."
+
 test "the center of the griddle glows, and its corners don't" {
-  tab = open_tab("/")
-  test_tabs.wait(100ms)
-  width = tab.bounding_box(css("canvas")).width
-  expect tab.color_at(css("canvas"), width * 0.5, width * 0.33).r > 150
-  expect tab.color_at(css("canvas"), width * 0.33, width * 0.17).r < 70
+  tab = open_stall()
+  wait(500ms)
+  expect color_of(tab, "C2").r > 150
+  expect color_of(tab, "B1").r < 70 and color_of(tab, "B2").r < 70
+}
+
+test "one chop serves the first order, and then the blades rest" {
+  tab = open_stall()
+  point(tab, "C")
+  expect said(tab) == "Chop column C" and not tab.is_visible("Next order")
+  chop(tab, "C")
+  chop(tab, "B")
+  expect said(tab) == "Served in 1 stroke, like the head cook!"
+  tab.click("Next order")
+  expect said(tab) == untouched and tab.is_disabled("Undo")
+}
+
+test "the canvas shows the food where the strokes leave it" {
+  tab = open_stall()
+  expect drawn_in_row(tab, 3) == "C3"
+  sweep(tab, "C3", "C1")
+  chop(tab, "C")
+  expect drawn_in_row(tab, 1) == "B1 D1" and drawn_in_row(tab, 3) == ""
+  tab.click("Undo")
+  expect drawn_in_row(tab, 1) == "C1"
+}
+
+test "a burn can be undone, and so can starting over" {
+  tab = open_stall()
+  for _ in 0..5 { chop(tab, "A") }
+  expect said(tab) == "Aiyo! Burned roti can't be served. Undo, or start over."
+  tab.click("Start over")
+  expect said(tab) == untouched
+  tab.click("Undo")
+  tab.click("Undo")
+  expect said(tab) == "It's all cooked. Now make 2 matching heaps."
+}
+
+test "a drag that goes back to where it began costs nothing" {
+  tab = open_stall()
+  hold(tab, "C3", "D3")
+  expect said(tab) == "Sweep columns C–E onto D"
+  point(tab, "C3")
+  tab.pointer_up()
+  expect said(tab) == untouched
+}
+
+test "a second finger doesn't disturb the first" {
+  tab = open_stall()
+  (x, y) = locate(tab, "C")
+  (other_x, other_y) = locate(tab, "A")
+  tab.finger_down(css("#griddle"), x, y)
+  tab.finger_down(css("#griddle"), other_x, other_y, finger: 2)
+  tab.finger_up(finger: 2)
+  expect said(tab) == "Chop column C"
+  tab.finger_up()
+  expect said(tab) == "Served in 1 stroke, like the head cook!"
 }

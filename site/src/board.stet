@@ -1,6 +1,7 @@
 // The canvas that shows the griddle.
 import browser
-import ./orders { menu }
+import ./hand
+import ./kitchen
 import ./paint/scene { Scene }
 
 fn animate(canvas: HTMLCanvasElement) {
@@ -8,7 +9,7 @@ fn animate(canvas: HTMLCanvasElement) {
   loop {
     now = await Window.next_frame()
     match_screen(canvas)
-    scene.paint(pen, Scene { griddle: menu[11].start, seconds: now / 1000.0 })
+    scene.paint(pen, Scene { griddle: kitchen.griddle, seconds: now / 1000.0 })
   }
 }
 
@@ -26,6 +27,12 @@ pub view Board() {
     id="griddle"
     role="img"
     aria-label="The griddle"
+    class.aiming={hand.aim is not none}
+    on.pointerdown={hand.press(event)}
+    on.pointermove={hand.follow(event)}
+    on.pointerup={hand.release(event)}
+    on.pointercancel={hand.let_go()}
+    on.pointerleave={hand.leave()}
     on.mount={await animate(element)}
   ></canvas>
 }

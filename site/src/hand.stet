@@ -1,0 +1,59 @@
+// The stroke that's being lined up, and hasn't been played yet.
+import ./gestures
+import ./kitchen
+import ./layout { Point, size }
+import ./strokes { Stroke }
+
+data Grip { pointer: Int, from: Point }
+
+var grip: Grip? = none
+var lined_up: Stroke? = none
+
+pub live aim: Stroke? = if kitchen.is_served { none } else { @lined_up }
+
+fn point_of(event: PointerEvent) -> Point {
+  Point { x: event.x * size / event.width, y: event.y * size / event.height }
+}
+
+pub fn press(event: PointerEvent) {
+  if event.button != 0 or is_other_finger(event) { return }
+  @grip = Grip { pointer: event.id, from: point_of(event) }
+  follow(event)
+}
+
+pub fn follow(event: PointerEvent) {
+  if is_other_finger(event) { return }
+  @lined_up = match @grip {
+    some(held) => gestures.stroke_between(held.from, point_of(event))
+    none => gestures.chop_at(point_of(event))
+  }
+}
+
+pub fn release(event: PointerEvent) {
+  if @grip?.pointer != event.id { return }
+  follow(event)
+  strike()
+}
+
+fn is_other_finger(event: PointerEvent) -> Bool { @grip is some(held) and held.pointer != event.id }
+
+pub fn leave() {
+  if @grip is none { @lined_up = none }
+}
+
+pub fn let_go() {
+  @grip = none
+  @lined_up = none
+}
+
+pub fn strike() {
+  if @aim is some(stroke) { kitchen.strike(stroke) }
+  let_go()
+}
+
+// A drag that began on one griddle mustn't land on another, as it would after an undo.
+task drop_stale_aim {
+  restart on kitchen.order_index, kitchen.played
+
+  let_go()
+}

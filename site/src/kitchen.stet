@@ -1,0 +1,35 @@
+// The game in progress. It's only an order and a list of strokes, and all else follows from those.
+import extra/undo
+import ./orders { menu }
+import ./servings
+import ./strokes { Stroke }
+
+pub var order_index = 0
+pub var played: List<Stroke> = []
+var history = undo.History<List<Stroke>>.new()
+
+pub live order = menu[@order_index]
+pub live griddle = @order.start.after_all(@played)
+pub live is_served = servings.can_serve(@griddle.pieces, @order.plates)
+pub live can_undo = @history.can_undo()
+pub live has_next_order = @order_index + 1 < menu.size
+
+pub fn strike(stroke: Stroke) {
+  if @is_served { return }
+  @history.record(@played)
+  @played.push(stroke)
+}
+
+pub fn take_back() { @history.undo(edit @played) }
+
+pub fn start_over() {
+  if @played.is_empty() { return }
+  @history.record(@played)
+  @played = []
+}
+
+pub fn open_order(index: Int) {
+  @order_index = index
+  @played = []
+  @history.clear()
+}

@@ -1,0 +1,49 @@
+// Plays the page as a person would, with the pointer on the canvas.
+import test_tabs { BrowserTab, TestColor, css, open_blank_tab, wait }
+
+pub fn open_stall(address: Str = "/", browser: Str = "tab") -> BrowserTab {
+  tab = open_blank_tab(browser: browser)
+  tab.set_frame_rate(4)
+  tab.visit(address)
+  tab
+}
+
+// Where a place is on the canvas. A place is a square such as "C3", or a rim mark such as "C".
+pub fn locate(tab: BrowserTab, place: Str) -> (F64, F64) {
+  scale = tab.bounding_box(css("#griddle")).width / 728.0
+  x = "ABCDE".find(place[0]).map(column => 124 + 120 * column) else 30
+  y = "12345".find(place[place.size - 1]).map(row => 124 + 120 * row) else 30
+  (F64(x) * scale, F64(y) * scale)
+}
+
+pub fn point(tab: BrowserTab, place: Str) {
+  (x, y) = locate(tab, place)
+  tab.point_at(css("#griddle"), x, y)
+}
+
+pub fn hold(tab: BrowserTab, from: Str, to: Str) {
+  point(tab, from)
+  tab.pointer_down()
+  point(tab, to)
+}
+
+pub fn sweep(tab: BrowserTab, from: Str, to: Str) {
+  hold(tab, from, to)
+  tab.pointer_up()
+}
+
+pub fn chop(tab: BrowserTab, mark: Str) { sweep(tab, mark, mark) }
+
+pub fn said(tab: BrowserTab) -> Text { tab.texts(css(".advice")).join("") }
+
+pub fn color_of(tab: BrowserTab, place: Str) -> TestColor {
+  (x, y) = locate(tab, place)
+  tab.color_at(css("#griddle"), x, y)
+}
+
+// The squares of a row where the canvas shows something pale, which the iron and the flame aren't.
+pub fn drawn_in_row(tab: BrowserTab, row: Int) -> Text {
+  wait(1s)
+  places = ["A", "B", "C", "D", "E"].map(column => "{column}{row}")
+  places.filter(place => color_of(tab, place).g > 120).join(" ")
+}

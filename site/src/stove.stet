@@ -1,0 +1,40 @@
+// The griddle, with the advice and the buttons under it.
+import icons { Icon }
+import ./advice
+import ./board { Board }
+import ./hand
+import ./kitchen
+
+live message = if kitchen.is_served {
+  advice.on_served(kitchen.order, kitchen.played.size)
+} else if hand.aim is some(stroke) {
+  advice.on_aim(kitchen.griddle, stroke)
+} else if kitchen.played.is_empty() {
+  "Tap a mark on the rim to chop. Drag across the iron to sweep."
+} else {
+  advice.on_griddle(kitchen.griddle, kitchen.order.plates)
+}
+
+pub view Stove() {
+  <section class="stove" aria-label="Stove">
+    <Board/>
+    <p class="advice" role="status">{@message}</p>
+    <Controls/>
+  </section>
+}
+
+view Controls() {
+  <div class="controls">
+    <button disabled={not kitchen.can_undo} on.click={kitchen.take_back()}>
+      <Icon name={icons.undo_2}/>"Undo"
+    </button>
+    <button disabled={kitchen.played.is_empty()} on.click={kitchen.start_over()}>
+      <Icon name={icons.rotate_ccw}/>"Start over"
+    </button>
+    if kitchen.is_served and kitchen.has_next_order {
+      <button class="primary" on.click={kitchen.open_order(kitchen.order_index + 1)}>
+        "Next order"<Icon name={icons.arrow_right}/>
+      </button>
+    }
+  </div>
+}
