@@ -8,6 +8,9 @@
   --cream: #f7ecd7;
   --ink: #2a1a05;
   --faint: #bfae98;
+  --raw: #a9d1ff;
+  --cooked: #74d68f;
+  --burned: #ff7a6b;
   --line: rgb(255 225 180 / 0.14);
   --board: clamp(22rem, min(100dvh - 13rem, 100vw - 41rem), 52rem);
 }

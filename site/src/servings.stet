@@ -6,13 +6,26 @@ import ./pieces { Piece, amount }
 // All that's on one square. Each heap becomes one serving.
 pub data Heap { square: Square, pieces: List<Piece> }
 
+// The bites of one ingredient in a heap that have had the same heat.
+pub data Batch { ingredient: Ingredient, heat: Int, bites: Int }
+
+pub fn Heap.batches(self) -> List<Batch> {
+  var totals = Map<(Ingredient, Int), Int>()
+  for piece in @pieces {
+    totals.get_or_insert((piece.ingredient, piece.heat), 0) += piece.bites
+  }
+
+  found = totals.map((kind, bites) => Batch { ingredient: kind.0, heat: kind.1, bites })
+  found.sorted_by(batch => (Int(batch.ingredient), batch.heat))
+}
+
 fn pieces_on(all: [Piece], square: Square) -> List<Piece> {
   all.filter(piece => piece.square == square)
 }
 
 fn is_occupied(all: [Piece], square: Square) -> Bool { all.any(piece => piece.square == square) }
 
-fn count_heaps(all: [Piece]) -> Int { squares.count(square => is_occupied(all, square)) }
+pub fn count_heaps(all: [Piece]) -> Int { squares.count(square => is_occupied(all, square)) }
 
 pub fn heaps(all: [Piece]) -> List<Heap> {
   occupied = squares.filter(square => is_occupied(all, square))
