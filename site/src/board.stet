@@ -1,15 +1,20 @@
 // The canvas that shows the griddle.
 import browser
 import ./hand
-import ./kitchen
-import ./paint/scene { Scene }
+import ./paint/scene
+import ./stage
 
 fn animate(canvas: HTMLCanvasElement) {
   pen = canvas.get_context("2d") else return
+  var last_frame = await Window.next_frame()
   loop {
     now = await Window.next_frame()
+
+    // A hidden tab gets no frames, so the gap is limited.
+    step = min(now - last_frame, 250.0) / 1000.0
+    last_frame = now
     match_screen(canvas)
-    scene.paint(pen, Scene { griddle: kitchen.griddle, seconds: now / 1000.0 })
+    scene.paint(pen, stage.advance(step))
   }
 }
 

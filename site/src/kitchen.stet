@@ -2,7 +2,9 @@
 import extra/undo
 import ./orders { menu }
 import ./servings
+import ./stage
 import ./strokes { Stroke }
+import ./swing { Swing }
 
 pub var order_index = 0
 pub var played: List<Stroke> = []
@@ -16,20 +18,25 @@ pub live has_next_order = @order_index + 1 < menu.size
 
 pub fn strike(stroke: Stroke) {
   if @is_served { return }
+  stage.begin(Swing { before: @griddle, stroke })
   @history.record(@played)
   @played.push(stroke)
 }
 
-pub fn take_back() { @history.undo(edit @played) }
+pub fn take_back() {
+  if @history.undo(edit @played) { stage.clear() }
+}
 
 pub fn start_over() {
   if @played.is_empty() { return }
   @history.record(@played)
   @played = []
+  stage.clear()
 }
 
 pub fn open_order(index: Int) {
   @order_index = index
   @played = []
   @history.clear()
+  stage.clear()
 }

@@ -15,6 +15,17 @@ pub const center = Point { x: size / 2.0, y: size / 2.0 }
 
 pub fn blend(from: F64, to: F64, share: F64) -> F64 { from + (to - from) * share }
 
+// Rises smoothly from 0 to 1 as `time` goes from `start` to `end`.
+pub fn ease(time: F64, start: F64, end: F64) -> F64 {
+  share = ((time - start) / (end - start)).clamp(0.0, 1.0)
+  share * share * (3.0 - 2.0 * share)
+}
+
+// The point that's `along` a row or a column, where `across` says which one.
+pub fn Point.on(axis: Axis, across: F64, along: F64) -> Point {
+  if axis == :row { Point { x: along, y: across } } else { Point { x: across, y: along } }
+}
+
 pub fn Point.toward(self, other: Point, share: F64) -> Point {
   Point { x: blend(@x, other.x, share), y: blend(@y, other.y, share) }
 }
@@ -42,6 +53,15 @@ pub fn scatter(seed: Int) -> F64 {
 
 // A piece as it's drawn.
 pub data Pose { piece: Piece, at: Point, radius: F64, angle: F64 }
+
+pub fn Pose.toward(self, other: Pose, share: F64) -> Pose {
+  Pose {
+    piece: @piece,
+    at: @at.toward(other.at, share),
+    radius: blend(@radius, other.radius, share),
+    angle: blend(@angle, other.angle, share),
+  }
+}
 
 // Gives each piece a place in its heap, in the same order as the pieces.
 pub fn arrange(all: [Piece]) -> List<Pose> {

@@ -1,12 +1,18 @@
 // Paints one whole frame.
 import browser
+import ../blades { Blade }
 import ../griddle { Griddle }
 import ../layout { arrange, size }
+import ../strokes { Stroke }
+import ../swing { Swing }
+import ./air
 import ./brush { Pen }
 import ./iron
 import ./morsels
+import ./steel
 
-pub data Scene { griddle: Griddle, seconds: F64 }
+// While there's a swing, it's drawn in place of the griddle's pieces.
+pub data Scene { griddle: Griddle, swing: Swing?, aim: Stroke?, blades: List<Blade>, seconds: F64 }
 
 pub fn paint(pen: Pen, scene: Scene) {
   scale = F64(pen.canvas.width) / size
@@ -16,8 +22,24 @@ pub fn paint(pen: Pen, scene: Scene) {
   pen.line_join = :round
 
   iron.paint(pen, scene.griddle.flame, scene.seconds)
-  iron.paint_marks(pen, none)
-  poses = arrange(scene.griddle.pieces)
+  iron.paint_marks(pen, scene.aim?.line())
+  paint_cooking(pen, scene)
+}
+
+fn paint_cooking(pen: Pen, scene: Scene) {
+  if scene.aim is some(stroke) {
+    steel.paint_reach(pen, stroke)
+    steel.paint_landings(pen, scene.griddle, stroke)
+  }
+
+  poses = scene.swing?.poses() else arrange(scene.griddle.pieces)
   for pose in poses { morsels.paint(pen, pose) }
+  air.paint_steam(
+    pen,
+    poses.filter(pose => scene.griddle.flame.heats(pose.piece.square)),
+    scene.seconds,
+  )
+  for blade in scene.blades { steel.paint_blade(pen, blade) }
   for pose in poses { morsels.paint_tag(pen, pose) }
+  if scene.swing is some(swung) { air.paint_sparks(pen, swung) }
 }
