@@ -41,6 +41,13 @@ pub fn color_of(tab: BrowserTab, place: Str) -> TestColor {
   tab.color_at(css("#griddle"), x, y)
 }
 
+// How many of the three stars over the plates are gold.
+pub fn drawn_stars(tab: BrowserTab) -> Int {
+  scale = tab.bounding_box(css("#griddle")).width / 728.0
+  gold = TestColor { r: 255, g: 193, b: 69, a: 255 }
+  [292.0, 364.0, 436.0].count(x => tab.color_at(css("#griddle"), x * scale, 126.0 * scale) == gold)
+}
+
 // The squares of a row where the canvas shows something pale, which the iron and the flame aren't.
 pub fn drawn_in_row(tab: BrowserTab, row: Int) -> Text {
   wait(1s)

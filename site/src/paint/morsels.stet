@@ -41,6 +41,30 @@ pub fn paint(pen: Pen, pose: Pose) {
   pen.restore()
 }
 
+// A strip of the piece, as it looks on a plate.
+pub fn paint_shred(pen: Pen, pose: Pose) {
+  (body, edge, detail) = colors_of(pose.piece.ingredient, pose.piece.doneness())
+  (length, width) = shred_shape(pose.piece.ingredient)
+  reach = pose.radius * length
+  brush.segment(
+    pen,
+    pose.at.stepped(pose.angle, -reach),
+    pose.at.stepped(pose.angle, reach),
+    width + 2.0,
+    edge,
+  )
+  brush.outline(pen, width, body)
+  brush.disc(pen, pose.at.stepped(pose.angle, reach * 0.5), width * 0.28, detail)
+}
+
+table shred_shape(ingredient: Ingredient) -> (F64, F64) {
+  :roti   => (1.2, 8.0)
+  :egg    => (0.25, 14.0)
+  :leek   => (0.5, 8.0)
+  :carrot => (1.0, 4.5)
+  :chili  => (0.5, 4.5)
+}
+
 fn paint_shadow(pen: Pen, pose: Pose) {
   at = pose.at.stepped(1.3, pose.radius * 0.15)
   pen.begin_path()

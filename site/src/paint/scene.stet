@@ -9,10 +9,18 @@ import ./air
 import ./brush { Pen }
 import ./iron
 import ./morsels
+import ./plates { Service }
 import ./steel
 
 // While there's a swing, it's drawn in place of the griddle's pieces.
-pub data Scene { griddle: Griddle, swing: Swing?, aim: Stroke?, blades: List<Blade>, seconds: F64 }
+pub data Scene {
+  griddle: Griddle,
+  swing: Swing?,
+  aim: Stroke?,
+  blades: List<Blade>,
+  service: Service?,
+  seconds: F64,
+}
 
 pub fn paint(pen: Pen, scene: Scene) {
   scale = F64(pen.canvas.width) / size
@@ -24,6 +32,7 @@ pub fn paint(pen: Pen, scene: Scene) {
   iron.paint(pen, scene.griddle.flame, scene.seconds)
   iron.paint_marks(pen, scene.aim?.line())
   paint_cooking(pen, scene)
+  if scene.service is some(service) { plates.paint(pen, service, scene.seconds) }
 }
 
 fn paint_cooking(pen: Pen, scene: Scene) {
