@@ -4,6 +4,7 @@ import ./hand
 import ./kitchen
 import ./paint/plates { Service }
 import ./paint/scene { Scene }
+import ./replay { Replay, bar_seconds }
 import ./servings
 import ./swing { Swing }
 
@@ -13,34 +14,83 @@ const plating_seconds = 1.8
 var seconds = 0.0
 var held: List<Blade> = Hand.all.map(blades.at_rest)
 var swinging: Swing? = none
+var replaying: Replay? = none
+var has_replayed = false
 var plated_seconds = 0.0
 
+pub live replayed_bar = @replaying?.bar()
 live shows_plates = kitchen.is_served and @swinging is none
 
 pub fn begin(take swung: Swing) { @swinging = swung }
 
 pub fn clear() {
-  @swinging = none
+  stop_replay()
+  @has_replayed = false
   @plated_seconds = 0.0
+}
+
+pub fn toggle_replay() {
+  if @replaying is none { start_replay() } else { stop_replay() }
+}
+
+fn start_replay() {
+  @replaying = Replay { start: kitchen.order.start, played: kitchen.played }
+  @has_replayed = true
+  @plated_seconds = 0.0
+}
+
+fn stop_replay() {
+  @replaying = none
+  @swinging = none
 }
 
 // Moves everything on by `step` seconds, and returns what to paint.
 pub fn advance(step: F64) -> Scene {
-  is_calm = Window.matches_media("(prefers-reduced-motion: reduce)")
-  if not is_calm { @seconds += step }
-  if edit @swinging is some(swung) { swung.progress += step / swing_seconds }
-  if is_calm or (@swinging is some(swung) and swung.progress >= 1.0) { @swinging = none }
+  advance_swing(step)
+  advance_replay(step)
   if @shows_plates { @plated_seconds += step }
+  if @plated_seconds > plating_seconds and not @has_replayed { start_replay() }
+  if Window.matches_media("(prefers-reduced-motion: reduce)") { return still_scene() }
 
+  @seconds += step
   haste = if @swinging is none { 14.0 } else { 60.0 }
-  move_blades(if is_calm { 1.0 } else { 1.0 - (-haste * step).exp() })
+  share = 1.0 - (-haste * step).exp()
+  @held = Hand.all.map(side => @held[Int(side)].toward(wanted_blade(side, @swinging), share))
+  moving_scene()
+}
+
+fn advance_swing(step: F64) {
+  swung = @swinging else return
+  progress = swung.progress + step / swing_seconds
+  @swinging = if progress < 1.0 { Swing { ..swung, progress } } else { none }
+}
+
+fn advance_replay(step: F64) {
+  before = @replaying else return
+  after = Replay { ..before, position: before.position + step / bar_seconds }
+  @swinging = after.swing()
+  @replaying = if @swinging is none { none } else { after }
+}
+
+fn moving_scene() -> Scene {
   Scene {
     griddle: kitchen.griddle,
     swing: @swinging,
     aim: if @swinging is none { hand.aim } else { none },
     blades: @held,
-    service: service(if is_calm { plating_seconds } else { @plated_seconds }),
+    service: service(@plated_seconds),
     seconds: @seconds,
+  }
+}
+
+// For someone who has asked for less motion, everything is shown where it will end up.
+fn still_scene() -> Scene {
+  landed = @swinging.map(swung => Swing { ..swung, progress: 1.0 })
+  Scene {
+    ..moving_scene(),
+    swing: landed,
+    blades: Hand.all.map(side => wanted_blade(side, landed)),
+    service: service(plating_seconds),
   }
 }
 
@@ -50,11 +100,7 @@ fn service(age: F64) -> Service? {
   Service { heaps: servings.heaps(kitchen.griddle.pieces), stars, age }
 }
 
-fn move_blades(share: F64) {
-  @held = Hand.all.map(side => @held[Int(side)].toward(wanted_blade(side), share))
-}
-
-fn wanted_blade(side: Hand) -> Blade {
-  if @swinging is some(swung) { return swung.blade(side) }
+fn wanted_blade(side: Hand, under_way: Swing?) -> Blade {
+  if under_way is some(swung) { return swung.blade(side) }
   if hand.aim is some(stroke) { blades.in_stroke(side, stroke, 0.0) } else { blades.at_rest(side) }
 }

@@ -1,5 +1,5 @@
-import test_tabs { wait }
-import ./player { chop, drawn_in_row, drawn_stars, open_stall }
+import test_tabs { becomes_true, css, wait }
+import ./player { chop, color_of, drawn_in_row, drawn_stars, open_stall, sweep }
 
 with test_tabs
 
@@ -12,4 +12,36 @@ test "the plates come out under the stars that were earned, and Undo takes them 
   expect drawn_stars(tab) == stars
   tab.click("Undo")
   expect drawn_in_row(tab, 3) == "C3" and drawn_stars(tab) == 0
+}
+
+test "a served order is replayed once, a stroke at a time, and again when asked" {
+  tab = open_stall()
+  sweep(tab, "C3", "C2")
+  sweep(tab, "C2", "C1")
+  chop(tab, "C")
+  expect tab.texts(css(".tally p, .beat")) == ["3 strokes · par 1", "2", "1", "C"]
+  for mark in ["2", "1", "C"] {
+    expect becomes_true(5s, () => tab.texts(css(".sounding")) == [mark])
+  }
+
+  wait(5s)
+  expect tab.count(css(".sounding")) == 0 and drawn_stars(tab) == 2
+  tab.click("Replay")
+  wait(500ms)
+  expect color_of(tab, "C3").g > 120 and drawn_stars(tab) == 0
+  tab.click("Stop")
+  wait(3s)
+  expect tab.is_visible("Replay") and drawn_stars(tab) == 2
+}
+
+test "a replay ends when the game changes under it" {
+  tab = open_stall()
+  chop(tab, "C")
+  tab.click("Replay")
+  expect tab.is_visible("Stop")
+  (button, drawn) = each(("Undo", "C3"), ("Start over", "C3"), ("Next order", "A3 E3"))
+  tab.click(button)
+  expect drawn_in_row(tab, 3) == drawn
+  chop(tab, "1")
+  expect tab.count(css(".sounding")) == 0 and not tab.is_visible("Stop")
 }

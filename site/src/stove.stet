@@ -4,6 +4,8 @@ import ./advice
 import ./board { Board }
 import ./hand
 import ./kitchen
+import ./stage
+import ./tally { Tally }
 
 live message = if kitchen.is_served {
   advice.on_served(kitchen.order, kitchen.played.size)
@@ -20,6 +22,7 @@ pub view Stove() {
     <Board/>
     <p class="advice" role="status">{@message}</p>
     <Controls/>
+    <Tally/>
   </section>
 }
 
@@ -31,6 +34,15 @@ view Controls() {
     <button disabled={kitchen.played.is_empty()} on.click={kitchen.start_over()}>
       <Icon name={icons.rotate_ccw}/>"Start over"
     </button>
+    if kitchen.is_served {
+      <button on.click={stage.toggle_replay()}>
+        if stage.replayed_bar is none {
+          <Icon name={icons.drum}/>"Replay"
+        } else {
+          <Icon name={icons.square}/>"Stop"
+        }
+      </button>
+    }
     if kitchen.is_served and kitchen.has_next_order {
       <button class="primary" on.click={kitchen.open_order(kitchen.order_index + 1)}>
         "Next order"<Icon name={icons.arrow_right}/>

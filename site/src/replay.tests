@@ -1,0 +1,10 @@
+import ./orders { menu }
+
+test "each stroke has its own bar, on the griddle that the strokes before it left" {
+  (start, played) = (menu[1].start, menu[1].recipe)
+  swings = [-0.5, 0.25, 1.5, 2.0].map(position => Replay { start, played, position }.swing())
+  expect swings[0] == Swing { before: start, stroke: played[0], progress: 0.0 }
+  expect swings[1] == Swing { before: start, stroke: played[0], progress: 0.25 }
+  expect swings[2] == Swing { before: start.after(played[0]), stroke: played[1], progress: 0.5 }
+  expect swings[3] is none
+}
