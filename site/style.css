@@ -38,6 +38,7 @@
 }
 
 .stall > header { display: flex; align-items: center; justify-content: space-between; gap: 0.5rem }
+.tools { display: flex; gap: 0.25rem }
 h1 { margin: 0; font-size: 1.5rem }
 h1 span { color: var(--turmeric); white-space: nowrap }
 

@@ -1,14 +1,31 @@
+import icons { Icon }
 import ./heap_list { HeapList }
+import ./sound
 import ./stove { Stove }
 import ./ticket { Ticket }
 
 view Page() {
   <div class="stall dark">
-    <header><h1>"Two Scrapers, " <span>"One Griddle"</span></h1></header>
+    <header>
+      <h1>"Two Scrapers, " <span>"One Griddle"</span></h1>
+      <div class="tools">
+        <SoundSwitch/>
+      </div>
+    </header>
     <main>
       <Ticket/>
       <Stove/>
       <HeapList/>
     </main>
   </div>
+}
+
+view SoundSwitch() {
+  <button
+    class="ghost icon"
+    aria-label={if sound.is_on { "Turn the sound off" } else { "Turn the sound on" }}
+    on.click={sound.toggle()}
+  >
+    <Icon name={if sound.is_on { icons.volume_2 } else { icons.volume_x }}/>
+  </button>
 }

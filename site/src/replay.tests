@@ -8,3 +8,8 @@ test "each stroke has its own bar, on the griddle that the strokes before it lef
   expect swings[2] == Swing { before: start.after(played[0]), stroke: played[1], progress: 0.5 }
   expect swings[3] is none
 }
+
+test "a replay begins with the count-in's first drumbeat" {
+  opening = Replay { start: menu[0].start, played: menu[0].recipe }.hits_until(-1.0)
+  expect opening.map(hit => (hit.at, hit.voice)) == [(-1.0, :drum)]
+}

@@ -5,7 +5,9 @@ import ./kitchen
 import ./paint/plates { Service }
 import ./paint/scene { Scene }
 import ./replay { Replay, bar_seconds }
+import ./rhythm
 import ./servings
+import ./sound
 import ./swing { Swing }
 
 const swing_seconds = 0.6
@@ -21,7 +23,10 @@ var plated_seconds = 0.0
 pub live replayed_bar = @replaying?.bar()
 live shows_plates = kitchen.is_served and @swinging is none
 
-pub fn begin(take swung: Swing) { @swinging = swung }
+pub fn begin(take swung: Swing) {
+  sound.play(rhythm.of_stroke(swung.stroke), 0.0, swing_seconds)
+  @swinging = swung
+}
 
 pub fn clear() {
   stop_replay()
@@ -68,6 +73,7 @@ fn advance_swing(step: F64) {
 fn advance_replay(step: F64) {
   before = @replaying else return
   after = Replay { ..before, position: before.position + step / bar_seconds }
+  sound.play(before.hits_until(after.position), after.position, bar_seconds)
   @swinging = after.swing()
   @replaying = if @swinging is none { none } else { after }
 }

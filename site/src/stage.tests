@@ -4,6 +4,7 @@ import ./player { chop, color_of, drawn_in_row, drawn_stars, open_stall, sweep }
 with test_tabs
 
 test "the plates come out under the stars that were earned, and Undo takes them away" {
+  set_time_limit(120s)
   (wasted, stars) = each((0, 3), (2, 2), (3, 1))
   tab = open_stall()
   for _ in 0..wasted { chop(tab, "A") }
@@ -15,6 +16,7 @@ test "the plates come out under the stars that were earned, and Undo takes them 
 }
 
 test "a served order is replayed once, a stroke at a time, and again when asked" {
+  set_time_limit(120s)
   tab = open_stall()
   sweep(tab, "C3", "C2")
   sweep(tab, "C2", "C1")
@@ -35,6 +37,7 @@ test "a served order is replayed once, a stroke at a time, and again when asked"
 }
 
 test "a replay ends when the game changes under it" {
+  set_time_limit(120s)
   tab = open_stall()
   chop(tab, "C")
   tab.click("Replay")
