@@ -63,3 +63,7 @@ canvas {
 }
 
 canvas.aiming { cursor: pointer }
+
+dialog { width: min(46rem, 100vw - 1.5rem); max-width: none; background: #211813 }
+.dialog-top { display: flex; align-items: start; justify-content: space-between }
+.dialog-top h2 { margin: 0; color: var(--turmeric); font: 700 1.4rem var(--font-heading) }

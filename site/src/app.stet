@@ -1,5 +1,6 @@
 import icons { Icon }
 import ./heap_list { HeapList }
+import ./menu_card { MenuCard }
 import ./sound
 import ./stove { Stove }
 import ./ticket { Ticket }
@@ -10,6 +11,7 @@ view Page() {
       <h1>"Two Scrapers, " <span>"One Griddle"</span></h1>
       <div class="tools">
         <SoundSwitch/>
+        <MenuCard/>
       </div>
     </header>
     <main>

@@ -1,12 +1,17 @@
 // The game in progress. It's only an order and a list of strokes, and all else follows from those.
+import storage
 import extra/undo
 import ./orders { menu }
+import ./scores { Scores }
 import ./servings
 import ./stage
 import ./strokes { Stroke }
 import ./swing { Swing }
 
-pub var order_index = 0
+live saved = storage.slot("scores", Scores {})
+pub live best = @saved.value
+
+pub var order_index = @best.first_unserved() else 0
 pub var played: List<Stroke> = []
 var history = undo.History<List<Stroke>>.new()
 
@@ -21,7 +26,10 @@ pub fn strike(stroke: Stroke) {
   stage.begin(Swing { before: @griddle, stroke })
   @history.record(@played)
   @played.push(stroke)
+  if @is_served { save_score(@order.id, @played.size) }
 }
+
+fn save_score(id: Str, stroke_count: Int) { @saved.change(it => it.record(id, stroke_count)) }
 
 pub fn take_back() {
   if @history.undo(edit @played) { stage.clear() }

@@ -4,6 +4,7 @@ import ./advice
 import ./board { Board }
 import ./hand
 import ./kitchen
+import ./menu_card
 import ./stage
 import ./tally { Tally }
 
@@ -47,6 +48,8 @@ view Controls() {
       <button class="primary" on.click={kitchen.open_order(kitchen.order_index + 1)}>
         "Next order"<Icon name={icons.arrow_right}/>
       </button>
+    } else if kitchen.is_served {
+      <button class="primary" on.click={menu_card.open()}>"See your stars"</button>
     }
   </div>
 }

@@ -1,0 +1,22 @@
+// The fewest strokes in which each order has been served, by the order's id.
+import json { Json }
+import ./orders { Order, menu }
+
+pub data Scores { fewest: Map<Text, Int> = Map() }
+Scores is Json
+
+pub fn Scores.record(edit self, id: Str, stroke_count: Int) {
+  claim @fewest.get(id) == min(stroke_count, (old @fewest).get(id) else stroke_count)
+
+  // Playing again never costs anyone a score.
+  claim every other, before in old @fewest { @fewest.get(other) is some(now) and now <= before }
+
+  @fewest[id] = min(stroke_count, @fewest.get(id) else stroke_count)
+}
+
+pub fn Scores.stars(self, order: Order) -> Int {
+  @fewest.get(order.id).map(count => order.stars_for(count)) else 0
+}
+
+// The place on the menu of the first order that's still to be served.
+pub fn Scores.first_unserved(self) -> Int? { menu.find_where(order => not @fewest.has(order.id)) }
