@@ -1,6 +1,7 @@
 // The sentence under the griddle.
 import ./food { Doneness, Ingredient }
 import ./griddle { Griddle }
+import ./hints { Hint }
 import ./orders { Order }
 import ./pieces { Piece }
 import ./servings
@@ -35,6 +36,14 @@ pub fn on_griddle(griddle: Griddle, plates: Int) -> Text {
     "Still raw: {list_ingredients(raw)}."
   } else {
     "It's all cooked. Now make {plates} matching heaps."
+  }
+}
+
+pub fn on_hint(hint: Hint) -> Text {
+  match hint {
+    :play(stroke) => "Try this: {stroke.describe()}."
+    :go_back(count) =>
+      "No quick finish from here. Undo {count.with_noun("stroke", "strokes")} and ask again."
   }
 }
 

@@ -64,3 +64,14 @@ test "a second finger doesn't disturb the first" {
   tab.finger_up()
   expect said(tab) == "Served in 1 stroke, like the head cook!"
 }
+
+test "a hint costs no stroke, and lasts until the griddle changes" {
+  tab = open_stall()
+  tab.click("Hint")
+  expect said(tab) == "Try this: Chop column C." and tab.count(css(".beat")) == 0
+  chop(tab, "A")
+  expect said(tab) == "It's all cooked. Now make 2 matching heaps."
+  for _ in 0..4 { chop(tab, "A") }
+  tab.click("Hint")
+  expect said(tab) == "No quick finish from here. Undo 5 strokes and ask again."
+}

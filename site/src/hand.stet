@@ -1,5 +1,6 @@
 // The stroke that's being lined up, and hasn't been played yet.
 import ./gestures
+import ./hints { Hint }
 import ./kitchen
 import ./layout { Point, size }
 import ./strokes { Stroke }
@@ -8,8 +9,18 @@ data Grip { pointer: Int, from: Point }
 
 var grip: Grip? = none
 var lined_up: Stroke? = none
+pub var hint: Hint? = none
 
 pub live aim: Stroke? = if kitchen.is_served { none } else { @lined_up }
+
+// The blades hover over a hinted stroke while the player isn't aiming one.
+pub live poised: Stroke? = if @aim is none and @hint is some(:play(stroke)) { stroke } else { @aim }
+
+pub fn ask_for_hint() {
+  if kitchen.is_served { return }
+  let_go()
+  @hint = hints.for_game(kitchen.order, kitchen.played)
+}
 
 fn point_of(event: PointerEvent) -> Point {
   Point { x: event.x * size / event.width, y: event.y * size / event.height }
@@ -51,9 +62,10 @@ pub fn strike() {
   let_go()
 }
 
-// A drag that began on one griddle mustn't land on another, as it would after an undo.
+// A drag or a hint for one griddle mustn't land on another, as it would after an undo.
 task drop_stale_aim {
   restart on kitchen.order_index, kitchen.played
 
   let_go()
+  @hint = none
 }

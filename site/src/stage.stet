@@ -82,7 +82,7 @@ fn moving_scene() -> Scene {
   Scene {
     griddle: kitchen.griddle,
     swing: @swinging,
-    aim: if @swinging is none { hand.aim } else { none },
+    aim: if @swinging is none { hand.poised } else { none },
     blades: @held,
     service: service(@plated_seconds),
     seconds: @seconds,
@@ -108,5 +108,9 @@ fn service(age: F64) -> Service? {
 
 fn wanted_blade(side: Hand, under_way: Swing?) -> Blade {
   if under_way is some(swung) { return swung.blade(side) }
-  if hand.aim is some(stroke) { blades.in_stroke(side, stroke, 0.0) } else { blades.at_rest(side) }
+  if hand.poised is some(stroke) {
+    blades.in_stroke(side, stroke, 0.0)
+  } else {
+    blades.at_rest(side)
+  }
 }

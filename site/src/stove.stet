@@ -12,6 +12,8 @@ live message = if kitchen.is_served {
   advice.on_served(kitchen.order, kitchen.played.size)
 } else if hand.aim is some(stroke) {
   advice.on_aim(kitchen.griddle, stroke)
+} else if hand.hint is some(hint) {
+  advice.on_hint(hint)
 } else if kitchen.played.is_empty() {
   "Tap a mark on the rim to chop. Drag across the iron to sweep."
 } else {
@@ -36,20 +38,26 @@ view Controls() {
       <Icon name={icons.rotate_ccw}/>"Start over"
     </button>
     if kitchen.is_served {
-      <button on.click={stage.toggle_replay()}>
-        if stage.replayed_bar is none {
-          <Icon name={icons.drum}/>"Replay"
-        } else {
-          <Icon name={icons.square}/>"Stop"
-        }
-      </button>
-    }
-    if kitchen.is_served and kitchen.has_next_order {
-      <button class="primary" on.click={kitchen.open_order(kitchen.order_index + 1)}>
-        "Next order"<Icon name={icons.arrow_right}/>
-      </button>
-    } else if kitchen.is_served {
-      <button class="primary" on.click={menu_card.open()}>"See your stars"</button>
+      <ServedControls/>
+    } else {
+      <button on.click={hand.ask_for_hint()}><Icon name={icons.chef_hat}/>"Hint"</button>
     }
   </div>
+}
+
+view ServedControls() {
+  <button on.click={stage.toggle_replay()}>
+    if stage.replayed_bar is none {
+      <Icon name={icons.drum}/>"Replay"
+    } else {
+      <Icon name={icons.square}/>"Stop"
+    }
+  </button>
+  if kitchen.has_next_order {
+    <button class="primary" on.click={kitchen.open_order(kitchen.order_index + 1)}>
+      "Next order"<Icon name={icons.arrow_right}/>
+    </button>
+  } else {
+    <button class="primary" on.click={menu_card.open()}>"See your stars"</button>
+  }
 }
