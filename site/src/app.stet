@@ -1,15 +1,18 @@
 import icons { Icon }
 import ./heap_list { HeapList }
+import ./help { Help }
+import ./keys
 import ./menu_card { MenuCard }
 import ./sound
 import ./stove { Stove }
 import ./ticket { Ticket }
 
 view Page() {
-  <div class="stall dark">
+  <div class="stall dark" on.keydown={keys.press(event)}>
     <header>
       <h1>"Two Scrapers, " <span>"One Griddle"</span></h1>
       <div class="tools">
+        <Help/>
         <SoundSwitch/>
         <MenuCard/>
       </div>

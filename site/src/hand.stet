@@ -1,5 +1,6 @@
 // The stroke that's being lined up, and hasn't been played yet.
 import ./gestures
+import ./grid { Line }
 import ./hints { Hint }
 import ./kitchen
 import ./layout { Point, size }
@@ -20,6 +21,13 @@ pub fn ask_for_hint() {
   if kitchen.is_served { return }
   let_go()
   @hint = hints.for_game(kitchen.order, kitchen.played)
+}
+
+// Aiming at the same line again opens the blades a step, and after the widest sweep closes them.
+pub fn aim_at(line: Line) {
+  reach = if @lined_up is some(stroke) and stroke.line() == line { stroke.reach() + 1 } else { 0 }
+  @grip = none
+  @lined_up = strokes.with_reach(line, reach % (strokes.widest_reach(line) + 1))
 }
 
 fn point_of(event: PointerEvent) -> Point {

@@ -1,0 +1,56 @@
+// The rules, in a dialog.
+import icons { Icon }
+import widgets/dialog
+import widgets/shortcuts
+import ./keys
+
+pub view Help() {
+  var is_open = false
+
+  <button class="ghost icon" aria-label="How to play" on.click={@is_open = true}>
+    <Icon name={icons.circle_question_mark}/>
+  </button>
+  if @is_open {
+    <dialog.Dialog aria-label="How to make kottu" on.close={@is_open = false}>
+      <header class="dialog-top">
+        <h2>"How to make kottu"</h2>
+        <button class="ghost icon" aria-label="Close" on.click={@is_open = false}>
+          <Icon name={icons.x}/>
+        </button>
+      </header>
+      <p>
+        "Kottu roti is Sri Lanka's loudest street food: flatbread, egg and vegetables, chopped and tossed on a griddle with two steel scrapers."
+      </p>
+      <div class="rules">
+        <Rules/>
+        <Rule title="Keys">
+          "Press A–E or 1–5 to aim a chop. Press it again to open the blades for a sweep onto that line, and again to open them wider."
+        </Rule>
+        <shortcuts.Sheet commands={keys.while_aimed + keys.at_any_time}/>
+      </div>
+    </dialog.Dialog>
+  }
+}
+
+view Rules() {
+  <Rule title="Chop">
+    "Tap a letter or a number on the rim. Every piece on that line is halved, and the halves land on either side. "
+    "At the edge, one half stays put. A single bite is too small to halve."
+  </Rule>
+  <Rule title="Sweep">
+    "Drag across the iron. The other blade mirrors yours, and everything between them piles up on the line where you let go. "
+    "Drag off the griddle to cancel."
+  </Rule>
+  <Rule title="Cook">
+    "After each stroke, whatever rests on a glowing square cooks one step. "
+    "The ticket says how many steps each ingredient needs. Any more, and it burns."
+  </Rule>
+  <Rule title="Serve">
+    "Make one heap for each plate, anywhere on the griddle, with the same bites of each ingredient and nothing raw or burned. "
+    "Par earns three stars, and up to two strokes more earns two."
+  </Rule>
+}
+
+view Rule(title: Str, children: view()) {
+  <div><h3>{title}</h3><p>children()</p></div>
+}

@@ -1,0 +1,45 @@
+// Playing from the keyboard.
+import widgets/shortcuts { Command }
+import ./grid { Line, lines }
+import ./hand
+import ./kitchen
+
+pub type Wish = aim(Line) | strike | cancel | undo | start_over | hint
+
+const aiming: List<Command<Wish>> = lines.map(line => Command {
+  id: Wish.aim(line),
+  label: "Aim at {line.name()}",
+  keys: line.mark().lower_ascii(),
+})
+
+pub const while_aimed: List<Command<Wish>> = [
+  Command { id: Wish.strike, label: "Play the stroke", keys: "enter" },
+  Command { id: Wish.cancel, label: "Put the blades down", keys: "escape" },
+]
+
+pub const at_any_time: List<Command<Wish>> = [
+  Command { id: Wish.undo, label: "Undo", keys: "z" },
+  Command { id: Wish.start_over, label: "Start over", keys: "r" },
+  Command { id: Wish.hint, label: "Hint", keys: "h" },
+]
+
+var listener = shortcuts.Listener()
+
+// Unless a stroke is aimed, Enter is left for the button that has the focus.
+live commands = if hand.aim is none {
+  aiming + at_any_time
+} else {
+  aiming + at_any_time + while_aimed
+}
+
+pub fn press(event: KeyEvent) {
+  wish = @listener.press(event, @commands) else return
+  match wish {
+    :aim(line) => hand.aim_at(line)
+    :strike => hand.strike()
+    :cancel => hand.let_go()
+    :undo => kitchen.take_back()
+    :start_over => kitchen.start_over()
+    :hint => hand.ask_for_hint()
+  }
+}

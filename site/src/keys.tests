@@ -1,0 +1,49 @@
+import test_tabs { css }
+import ./orders { menu }
+import ./player { chop, hold, open_stall, said }
+
+with test_tabs
+
+test "pressing a line's key again opens the blades, until they reach the rim" {
+  tab = open_stall()
+  for aimed in ["Chop row 3", "Sweep rows 2–4 onto 3", "Sweep rows 1–5 onto 3", "Chop row 3"] {
+    tab.press("3")
+    expect said(tab) == aimed
+  }
+}
+
+test "the whole menu can be cooked from the keyboard" {
+  set_time_limit(120s)
+  tab = open_stall()
+  for index, order in menu {
+    if index > 0 { tab.press_in("Next order", "enter") }
+    for stroke in order.recipe {
+      for _ in 0..=stroke.reach() { tab.press(stroke.line().mark().lower_ascii()) }
+      tab.press("enter")
+    }
+  }
+
+  tab.click("See your stars")
+  expect tab.is_visible("36 of 36 stars")
+}
+
+test "Escape, an undo or starting over drops the drag that's under way" {
+  (key, strokes_left) = each(("escape", 2), ("z", 1), ("r", 0))
+  tab = open_stall()
+  chop(tab, "A")
+  chop(tab, "A")
+  hold(tab, "C3", "C1")
+  tab.press(key)
+  tab.pointer_up()
+  expect tab.count(css(".beat")) == strokes_left
+}
+
+test "keys don't reach the griddle through the help" {
+  tab = open_stall()
+  chop(tab, "A")
+  tab.click("How to play")
+  expect tab.is_visible("Put the blades down")
+  tab.press("z")
+  tab.press("escape")
+  expect tab.count(css(".beat")) == 1 and not tab.is_visible("Put the blades down")
+}
