@@ -1,4 +1,5 @@
 import icons { Icon }
+import widgets/toasts
 import ./heap_list { HeapList }
 import ./help { Help }
 import ./keys
@@ -22,6 +23,7 @@ view Page() {
       <Stove/>
       <HeapList/>
     </main>
+    <toasts.ToastList/>
   </div>
 }
 

@@ -1,6 +1,7 @@
 // The game in progress. It's only an order and a list of strokes, and all else follows from those.
 import storage
 import extra/undo
+import ./links
 import ./orders { menu }
 import ./scores { Scores }
 import ./servings
@@ -11,15 +12,22 @@ import ./swing { Swing }
 live saved = storage.slot("scores", Scores {})
 pub live best = @saved.value
 
-pub var order_index = @best.first_unserved() else 0
-pub var played: List<Stroke> = []
-var history = undo.History<List<Stroke>>.new()
+pub var order_index = links.order_index() else @best.first_unserved() else 0
+pub var played: List<Stroke> = links.played()
+var history = history_of(@played)
 
 pub live order = menu[@order_index]
 pub live griddle = @order.start.after_all(@played)
 pub live is_served = servings.can_serve(@griddle.pieces, @order.plates)
 pub live can_undo = @history.can_undo()
 pub live has_next_order = @order_index + 1 < menu.size
+
+// A game that came from the address can be undone a stroke at a time, like any other.
+fn history_of(game: [Stroke]) -> undo.History<List<Stroke>> {
+  var steps = undo.History<List<Stroke>>.new()
+  for count in 0..game.size { steps.record(game[..count]) }
+  steps
+}
 
 pub fn strike(stroke: Stroke) {
   if @is_served { return }

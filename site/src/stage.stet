@@ -17,8 +17,10 @@ var seconds = 0.0
 var held: List<Blade> = Hand.all.map(blades.at_rest)
 var swinging: Swing? = none
 var replaying: Replay? = none
-var has_replayed = false
 var plated_seconds = 0.0
+
+// Only a game that was just played replays by itself. One from a link would have no sound yet.
+var is_replay_due = false
 
 pub live replayed_bar = @replaying?.bar()
 live shows_plates = kitchen.is_served and @swinging is none
@@ -26,11 +28,12 @@ live shows_plates = kitchen.is_served and @swinging is none
 pub fn begin(take swung: Swing) {
   sound.play(rhythm.of_stroke(swung.stroke), 0.0, swing_seconds)
   @swinging = swung
+  @is_replay_due = true
 }
 
 pub fn clear() {
   stop_replay()
-  @has_replayed = false
+  @is_replay_due = false
   @plated_seconds = 0.0
 }
 
@@ -40,7 +43,7 @@ pub fn toggle_replay() {
 
 fn start_replay() {
   @replaying = Replay { start: kitchen.order.start, played: kitchen.played }
-  @has_replayed = true
+  @is_replay_due = false
   @plated_seconds = 0.0
 }
 
@@ -54,7 +57,7 @@ pub fn advance(step: F64) -> Scene {
   advance_swing(step)
   advance_replay(step)
   if @shows_plates { @plated_seconds += step }
-  if @plated_seconds > plating_seconds and not @has_replayed { start_replay() }
+  if @plated_seconds > plating_seconds and @is_replay_due { start_replay() }
   if Window.matches_media("(prefers-reduced-motion: reduce)") { return still_scene() }
 
   @seconds += step

@@ -4,6 +4,7 @@ import ./advice
 import ./board { Board }
 import ./hand
 import ./kitchen
+import ./links
 import ./menu_card
 import ./stage
 import ./tally { Tally }
@@ -53,6 +54,7 @@ view ServedControls() {
       <Icon name={icons.square}/>"Stop"
     }
   </button>
+  <button on.click={links.share()}><Icon name={icons.link}/>"Share"</button>
   if kitchen.has_next_order {
     <button class="primary" on.click={kitchen.open_order(kitchen.order_index + 1)}>
       "Next order"<Icon name={icons.arrow_right}/>

@@ -1,0 +1,34 @@
+import test_tabs { css, wait }
+import ./player { chop, open_stall, said, sweep }
+
+with test_tabs
+
+test "a reload keeps the game, and its strokes can still be undone" {
+  tab = open_stall("/?order=egg")
+  sweep(tab, "A3", "C3")
+  chop(tab, "1")
+  tab.reload()
+  expect tab.is_visible("Egg kottu") and tab.texts(css(".beat")) == ["C", "1"]
+  tab.click("Undo")
+  expect tab.texts(css(".beat")) == ["C"]
+}
+
+test "a friend who opens a shared link can replay it, but isn't given its stars" {
+  set_time_limit(120s)
+  tab = open_stall()
+  chop(tab, "A")
+  chop(tab, "C")
+  tab.click("Share")
+  expect tab.copied()?.ends_with("/?order=plain&strokes=xA-xC") == true
+
+  friend = open_stall(tab.address(), browser: "friend")
+  wait(2500ms)
+  expect said(friend) == "Served in 2 strokes. The head cook takes 1."
+  friend.click("Replay")
+  expect friend.is_visible("Stop") and friend.texts(css(".total")) == ["★ 0"]
+}
+
+test "a damaged link opens a fresh griddle" {
+  tab = open_stall(each("/?order=rice&strokes=xA", "/?order=plain&strokes=xA-s"))
+  expect tab.is_visible("Order 1 of 12") and tab.count(css(".beat")) == 0
+}
