@@ -67,3 +67,19 @@ canvas.aiming { cursor: pointer }
 dialog { width: min(46rem, 100vw - 1.5rem); max-width: none; background: #211813 }
 .dialog-top { display: flex; align-items: start; justify-content: space-between }
 .dialog-top h2 { margin: 0; color: var(--turmeric); font: 700 1.4rem var(--font-heading) }
+
+@media (width < 66rem) {
+  :root { --board: clamp(18rem, min(100dvh - 13rem, 100vw - 21rem), 44rem) }
+  .stall > main { grid-template: "stove ticket" auto "stove heaps" 1fr / var(--board) minmax(0, 22rem); justify-content: center }
+}
+
+/* On a phone, the ticket is split so that the griddle is on the first screen. */
+@media (width < 44rem) {
+  :root { --board: 100vw }
+  h1 { font-size: 1.05rem; line-height: 1.15 }
+
+  .stall > header,
+  .stall > main { padding: 0.35rem 0.6rem }
+
+  .stall > main { grid-template: "heading heading" "stove stove" "recipe checks" "heaps heaps" / minmax(0, 1.1fr) minmax(0, 1fr); gap: 0.7rem 0.5rem; align-items: stretch }
+}

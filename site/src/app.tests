@@ -75,3 +75,18 @@ test "a hint costs no stroke, and lasts until the griddle changes" {
   tab.click("Hint")
   expect said(tab) == "No quick finish from here. Undo 5 strokes and ask again."
 }
+
+test "the page fits a phone, a tablet and a small laptop" {
+  set_time_limit(120s)
+  tab = open_stall("/?order=special&strokes=sB1-s32-xC-x3-sC2-xC")
+  for width in [320, 390, 720, 1060] {
+    tab.resize(width, 800)
+    expect not tab.overflows_horizontally(css("html"))
+      and not tab.overflows_horizontally(css(".heaps"))
+  }
+}
+
+test "random clicks never break the page" {
+  set_time_limit(120s)
+  open_stall("/?order=egg&strokes=sC2-xC").run_random_steps(40)
+}

@@ -1,5 +1,5 @@
 .heaps { grid-area: heaps; display: grid; gap: 0.5rem; max-height: calc(var(--board) + 6rem); overflow-y: auto }
-h2 { grid-column: 1 / -1; margin: 0; color: var(--faint); font: 700 0.72rem var(--font-sans); letter-spacing: 0.07em; text-transform: uppercase }
+h2 { margin: 0; color: var(--faint); font: 700 0.72rem var(--font-sans); letter-spacing: 0.07em; text-transform: uppercase }
 
 .heap {
   display: grid;
@@ -21,3 +21,14 @@ small { font-size: 0.75rem; text-align: right }
 .is-raw { color: var(--raw) }
 .is-cooked { color: var(--cooked) }
 .is-burned { color: var(--burned) }
+
+.legend { margin: 0.3rem 0 0; color: var(--faint); font-size: 0.8rem; line-height: 1.9 }
+.legend span { margin-right: 0.25rem; padding: 0.1rem 0.4rem; border-radius: 1rem; font-size: 0.75rem; font-weight: 700; white-space: nowrap }
+.tag-raw { background: #cfe6ff; color: #12283f }
+.tag-cooked { background: #1f7a3d; color: #fff }
+.tag-last { background: var(--turmeric); color: var(--ink) }
+.tag-burned { background: #000; color: var(--burned) }
+
+@media (width < 66rem) {
+  .heaps { max-height: none }
+}

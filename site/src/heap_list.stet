@@ -10,7 +10,18 @@ pub view HeapList() {
     for heap in servings.heaps(kitchen.griddle.pieces) key heap.square.name() {
       <HeapCard heap={heap}/>
     }
+    <Legend/>
   </section>
+}
+
+view Legend() {
+  <p class="legend">
+    "A piece's number is its size in bites."<br/>
+    <span class="tag-raw">"raw"</span>
+    <span class="tag-cooked">"cooked"</span>
+    <span class="tag-last">"burns next"</span>
+    <span class="tag-burned">"burned"</span>
+  </p>
 }
 
 view HeapCard(heap: Heap) {

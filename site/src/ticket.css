@@ -3,7 +3,7 @@
 .paper + .paper { margin-top: -1px; border-top: 2px dashed #d3c19e }
 
 .heading { border-radius: 4px 4px 0 0 }
-h2 { margin: 0.1rem 0 0.4rem; color: #8c1c2c; font-size: 1.45rem; line-height: 1.15 }
+h2 { margin: 0.1rem 0 0.4rem; color: #8c1c2c; font: 700 1.35rem/1.15 var(--font-heading) }
 p { margin: 0; font-size: 0.95rem }
 
 small,
@@ -19,4 +19,19 @@ li { display: flex; align-items: center; gap: 0.5rem; margin: 0 }
 .checks {
   padding-bottom: 1.6rem;
   mask: conic-gradient(from -45deg at bottom, #000 90deg, #0000 0) 0 0 / 14px 100%;
+}
+
+@media (width < 44rem) {
+  .ticket { display: contents }
+  .paper { padding: 0.6rem 0.7rem; border-radius: 6px }
+  .paper + .paper { margin: 0; border: 0 }
+  .heading { grid-area: heading }
+  .recipe { grid-area: recipe }
+  .checks { grid-area: checks; align-content: start; mask: none }
+  small { float: right; line-height: 1.6rem }
+  h2 { margin-bottom: 0.15rem; font-size: 1.15rem }
+  h3 { letter-spacing: 0; font-size: 0.68rem }
+
+  p,
+  ul { font-size: 0.875rem }
 }
