@@ -17,7 +17,7 @@
 
 .stall {
   min-height: 100dvh;
-  background: radial-gradient(ellipse at 50% 40%, #3a2114, #150f0d 75%) fixed #150f0d;
+  background: radial-gradient(ellipse at 50% 40%, #3a2114, #150f0d 75%);
   color: var(--cream);
 }
 

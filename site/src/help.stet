@@ -26,7 +26,7 @@ pub view Help() {
         <Rule title="Keys">
           "Press A–E or 1–5 to aim a chop. Press it again to open the blades for a sweep onto that line, and again to open them wider."
         </Rule>
-        <shortcuts.Sheet commands={keys.while_aimed + keys.at_any_time}/>
+        <shortcuts.Sheet commands={keys.listed}/>
       </div>
     </dialog.Dialog>
   }

@@ -12,16 +12,19 @@ const aiming: List<Command<Wish>> = lines.map(line => Command {
   keys: line.mark().lower_ascii(),
 })
 
-pub const while_aimed: List<Command<Wish>> = [
+const while_aimed: List<Command<Wish>> = [
   Command { id: Wish.strike, label: "Play the stroke", keys: "enter" },
   Command { id: Wish.cancel, label: "Put the blades down", keys: "escape" },
 ]
 
-pub const at_any_time: List<Command<Wish>> = [
+const at_any_time: List<Command<Wish>> = [
   Command { id: Wish.undo, label: "Undo", keys: "z" },
   Command { id: Wish.start_over, label: "Start over", keys: "r" },
   Command { id: Wish.hint, label: "Hint", keys: "h" },
 ]
+
+// The help explains the ten aiming keys in a sentence, and lists the rest.
+pub const listed: List<Command<Wish>> = while_aimed + at_any_time
 
 var listener = shortcuts.Listener()
 

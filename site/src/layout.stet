@@ -51,8 +51,8 @@ pub fn scatter(seed: Int) -> F64 {
   wave - wave.floor()
 }
 
-// A piece as it's drawn.
-pub data Pose { piece: Piece, at: Point, radius: F64, angle: F64 }
+// A piece as it's drawn. `outward` points away from the middle of its heap.
+pub data Pose { piece: Piece, at: Point, radius: F64, angle: F64, outward: F64 = 0.0 }
 
 pub fn Pose.toward(self, other: Pose, share: F64) -> Pose {
   Pose {
@@ -60,6 +60,7 @@ pub fn Pose.toward(self, other: Pose, share: F64) -> Pose {
     at: @at.toward(other.at, share),
     radius: blend(@radius, other.radius, share),
     angle: blend(@angle, other.angle, share),
+    outward: blend(@outward, other.outward, share),
   }
 }
 
@@ -75,20 +76,24 @@ pub fn arrange(all: [Piece]) -> List<Pose> {
 fn pose_in_heap(piece: Piece, rank: Int, crowd: Int) -> Pose {
   seed = piece.square.column * 7 + piece.square.row * 31 + rank * 3
   squeeze = if crowd == 1 { 1.0 } else { max(0.6, 0.92 - 0.03 * F64(crowd)) }
+  (outward, distance) = place_in_heap(rank, crowd)
   Pose {
     piece,
-    at: place_in_heap(center_of(piece.square), rank, crowd),
+    at: center_of(piece.square).stepped(outward, distance),
     radius: (13.0 + 13.0 * F64(piece.bites).sqrt()) * squeeze,
     angle: (scatter(seed) - 0.5) * 1.6,
+    outward,
   }
 }
 
-// A few pieces make a ring, and more make a sunflower's spiral, so that none is hidden.
-fn place_in_heap(middle: Point, rank: Int, crowd: Int) -> Point {
-  golden_angle = 2.39996
+// Gives an angle and a distance from the heap's middle. A few pieces make a ring, and more make a
+// sunflower's spiral, so that none is hidden.
+fn place_in_heap(rank: Int, crowd: Int) -> (F64, F64) {
+  golden_turns = 0.381966 * F64(rank)
   match crowd {
-    1 => middle
-    2..=6 => middle.stepped(3.5 + tau * F64(rank) / F64(crowd), 14.0 + 3.0 * F64(crowd))
-    else => middle.stepped(golden_angle * F64(rank), 44.0 * ((F64(rank) + 0.5) / F64(crowd)).sqrt())
+    1 => (1.0, 0.0)
+    2..=6 => (0.8 + tau * F64(rank) / F64(crowd), 17.0 + 2.5 * F64(crowd))
+    else =>
+      (tau * (golden_turns - golden_turns.floor()), 42.0 * ((F64(rank) + 0.5) / F64(crowd)).sqrt())
   }
 }

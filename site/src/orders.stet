@@ -51,7 +51,7 @@ pub const menu: List<Order> = [
   Order {
     id: "plain",
     title: "Plain, for two",
-    note: "Tap the letter C on the rim to chop down that column. The halves land on either side.",
+    note: "Make a cooked heap for each plate, all alike. Tap the C on the rim to chop the roti.",
     plates: 2,
     start: lay(:medium, "roti 8 C3"),
     recipe: steps("xC"),
@@ -107,7 +107,7 @@ pub const menu: List<Order> = [
   Order {
     id: "cricket",
     title: "After the cricket",
-    note: "Chop along the rim, and one half stays where it is.",
+    note: "Chop along an edge, and one half stays where it is.",
     plates: 6,
     start: lay(:medium, "roti 8 B3, roti 4 E2, leek 4 C1, leek 2 D5"),
     recipe: steps("xE-sC2-xC-s32-x3"),
@@ -123,7 +123,7 @@ pub const menu: List<Order> = [
   Order {
     id: "fifth",
     title: "The fifth friend",
-    note: "Someone came late. Their share is already cut, out on the rim.",
+    note: "Someone came late. Their share is already cut, over in the corners.",
     plates: 5,
     start: lay(:high, "roti 8 B3, roti 2 E1, egg 4 D3, egg 1 E5"),
     recipe: steps("xE-sD2-xD-sA2-s32-x3"),

@@ -4,7 +4,7 @@
 
 .heading { border-radius: 4px 4px 0 0 }
 h2 { margin: 0.1rem 0 0.4rem; color: #8c1c2c; font: 700 1.35rem/1.15 var(--font-heading) }
-p { margin: 0; font-size: 0.95rem }
+p { clear: both; margin: 0; font-size: 0.95rem }
 
 small,
 h3 { color: #735c3a; font: 700 0.72rem var(--font-sans); letter-spacing: 0.07em; text-transform: uppercase }

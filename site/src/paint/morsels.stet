@@ -156,8 +156,8 @@ fn paint_chili(pen: Pen, colors: Colors) {
 // A tag gives the piece's size in bites, and its color says how cooked it is.
 pub fn paint_tag(pen: Pen, pose: Pose) {
   (face, ink) = tag_colors(pose.piece)
-  radius = min(13.0, pose.radius * 0.58)
-  at = pose.at.stepped(1.0, pose.radius * 0.7)
+  radius = min(13.0, 5.0 + pose.radius * 0.25)
+  at = pose.at.stepped(pose.outward, pose.radius * 0.75)
   brush.disc(pen, at, radius, face)
   brush.outline(pen, 1.5, ink)
   brush.label(pen, "{pose.piece.bites}", at, radius * 1.4, ink)

@@ -33,6 +33,11 @@ pub fn paint(pen: Pen, scene: Scene) {
   iron.paint_marks(pen, scene.aim?.line())
   paint_cooking(pen, scene)
   if scene.service is some(service) { plates.paint(pen, service, scene.seconds) }
+
+  // Blades that are only being aimed let the food under them show.
+  pen.global_alpha = if scene.aim is none { 1.0 } else { 0.6 }
+  for blade in scene.blades { steel.paint_blade(pen, blade) }
+  if scene.swing is some(swung) { air.paint_sparks(pen, swung) }
 }
 
 fn paint_cooking(pen: Pen, scene: Scene) {
@@ -48,7 +53,5 @@ fn paint_cooking(pen: Pen, scene: Scene) {
     poses.filter(pose => scene.griddle.flame.heats(pose.piece.square)),
     scene.seconds,
   )
-  for blade in scene.blades { steel.paint_blade(pen, blade) }
   for pose in poses { morsels.paint_tag(pen, pose) }
-  if scene.swing is some(swung) { air.paint_sparks(pen, swung) }
 }
