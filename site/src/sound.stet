@@ -19,6 +19,7 @@ pub fn play(hits: [Hit], position: F64, bar_seconds: F64) {
   if not @is_on or hits.is_empty() { return }
   if @opened is none and window.supports("AudioContext") { @opened = open_speaker() }
   speaker = @opened else return
+  if speaker.context.state != :running { wake(speaker.context) }
   for hit in hits {
     time = speaker.context.current_time + max(hit.at - position, 0.0) * bar_seconds
     match hit.voice {
@@ -27,6 +28,13 @@ pub fn play(hits: [Hit], position: F64, bar_seconds: F64) {
       :drum => drum(speaker, hit, time)
     }
   }
+}
+
+// A phone suspends the page's sound for a call. If it won't resume yet, the next hit asks again.
+action wake(context: AudioContext) {
+  restart if running
+
+  await context.resume() catch _ { return }
 }
 
 fn open_speaker() -> Speaker {
