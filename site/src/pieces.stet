@@ -1,7 +1,7 @@
 // A piece of food, and what the blades and the heat do to one.
 import ./food { Bites, Doneness, Ingredient }
 import ./grid { Flame, Line, Square }
-import ./strokes { Stroke }
+import ./strokes { Reach, Stroke }
 
 // `heat` counts the steps that it has cooked.
 pub data Piece { ingredient: Ingredient, bites: Bites, square: Square, heat: Int = 0 }
@@ -68,4 +68,32 @@ pub fn Piece.after(self, stroke: Stroke, flame: Flame) -> List<Piece> {
   claim if @bites == 1 { result.size == 1 }
 
   @struck(stroke).map(part => part.heated(flame))
+}
+
+// These carry the claims about each blade through to the whole move.
+pub proof fn a_chop_halves_just_what_it_crosses(piece: Piece, line: Line, flame: Flame) {
+  spec parts = piece.after(:chop(line), flame)
+  claim if piece.square.index(line.axis) == line.index and piece.bites > 1 {
+    parts.size == 2 and every half in parts { half.bites * 2 == piece.bites }
+  } else {
+    parts.size == 1 and parts[0].square == piece.square
+  }
+}
+
+pub proof fn a_sweep_piles_just_what_is_between(
+  piece: Piece,
+  line: Line,
+  reach: Reach,
+  flame: Flame,
+) {
+  spec parts = piece.after(:sweep(line, reach), flame)
+  spec is_between = line.index - reach <= piece.square.index(line.axis) <= line.index + reach
+  claim parts.size == 1
+  claim every part in parts {
+    if is_between {
+      part.square.index(line.axis) == line.index
+    } else {
+      part.square == piece.square
+    }
+  }
 }
