@@ -48,3 +48,30 @@ test "a replay ends when the game changes under it" {
   chop(tab, "1")
   expect tab.count(css(".sounding")) == 0 and not tab.is_visible("Stop")
 }
+
+test "with reduced motion, a stroke's result is drawn at once" {
+  tab = open_stall()
+  tab.set_reduced_motion(true)
+  tab.set_frame_rate(20)
+  wait(500ms)
+  chop(tab, "C")
+  wait(100ms)
+  expect color_of(tab, "B3").g > 120 and color_of(tab, "D3").g > 120
+}
+
+test "a piece's tag changes color as it cooks and burns" {
+  set_time_limit(120s)
+  tab = open_stall()
+  tab.resize(1600, 1100)
+  scale = tab.bounding_box(css("#griddle")).width / 728.0
+  blue = (207, 230, 255)
+  green = (31, 122, 61)
+  amber = (255, 193, 69)
+  black = (0, 0, 0)
+  for expected in [blue, green, green, green, amber, black] {
+    wait(1s)
+    tag = tab.color_at(css("#griddle"), 393.0 * scale, 395.0 * scale)
+    expect (tag.r, tag.g, tag.b) == expected
+    chop(tab, "A")
+  }
+}
