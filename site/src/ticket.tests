@@ -15,6 +15,8 @@ test "the ticket lists each plate's share, and ticks off what's done" with test_
   expect tab.texts(css(".checks li"))
     == ["4 heaps, needs 2", "Mixtures differ", "2 pieces raw", "2 pieces burned"]
   expect tab.count(css(".checks .met")) == 0
+  chop(tab, "D")
+  expect tab.is_visible("2 pieces raw") and tab.is_visible("4 pieces burned")
 }
 
 expect cooking_time(:chili) == "1 step"
