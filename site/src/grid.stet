@@ -29,6 +29,9 @@ pub const lines: List<Line> =
 
 // Which row, or which column, the square is in.
 pub fn Square.index(self, axis: Axis) -> Index {
+  claim if axis == :row { result == @row }
+  claim if axis == :column { result == @column }
+
   if axis == :row { @row } else { @column }
 }
 
@@ -55,6 +58,13 @@ pub fn Flame.heats(self, square: Square) -> Bool {
   // The center is always hot, and the squares along the rim never are.
   claim if square.column == 2 and square.row == 2 { result }
   claim if result { 1 <= square.column <= 3 and 1 <= square.row <= 3 }
+
+  spec is_inner = 1 <= square.column <= 3 and 1 <= square.row <= 3
+  claim result == match self {
+    :low => square.column == 2 and square.row == 2
+    :medium => is_inner and (square.column == 2 or square.row == 2)
+    :high => is_inner
+  }
 
   across = (square.column - middle).abs()
   down = (square.row - middle).abs()

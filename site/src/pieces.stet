@@ -1,6 +1,6 @@
 // A piece of food, and what the blades and the heat do to one.
 import ./food { Bites, Doneness, Ingredient }
-import ./grid { Flame, Line, Square }
+import ./grid { Axis, Flame, Line, Square }
 import ./strokes { Reach, Stroke }
 
 // `heat` counts the steps that it has cooked.
@@ -11,11 +11,15 @@ pub fn Piece.doneness(self) -> Doneness { @ingredient.doneness(@heat) }
 pub fn Piece.is_about_to_burn(self) -> Bool { @heat == @ingredient.burned_at - 1 }
 
 pub fn Piece.bites_of(self, ingredient: Ingredient) -> Int {
+  claim if @ingredient == ingredient { result == @bites } else { result == 0 }
+
   if @ingredient == ingredient { @bites } else { 0 }
 }
 
 // How many bites of an ingredient there are, however it has been cut up.
 pub fn amount(pieces: [Piece], ingredient: Ingredient) -> Int {
+  claim result == pieces.sum(piece => if piece.ingredient == ingredient { piece.bites } else { 0 })
+
   pieces.sum(piece => piece.bites_of(ingredient))
 }
 
@@ -66,8 +70,17 @@ pub fn Piece.after(self, stroke: Stroke, flame: Flame) -> List<Piece> {
   }
 
   claim if @bites == 1 { result.size == 1 }
+  claim every part in result { part.ingredient == @ingredient }
 
   @struck(stroke).map(part => part.heated(flame))
+}
+
+// Whether `to` is on the row or the column numbered `index`, and straight across from `from`.
+spec fn is_straight_across(from: Square, to: Square, axis: Axis, index: Int) -> Bool {
+  match axis {
+    :row => to.row == index and to.column == from.column
+    :column => to.column == index and to.row == from.row
+  }
 }
 
 // These carry the claims about each blade through to the whole move.
@@ -76,7 +89,13 @@ pub proof fn a_chop_halves_just_what_it_crosses(piece: Piece, line: Line, flame:
   claim if piece.square.index(line.axis) == line.index and piece.bites > 1 {
     parts.size == 2 and every half in parts { half.bites * 2 == piece.bites }
   } else {
-    parts.size == 1 and parts[0].square == piece.square
+    parts.size == 1 and parts[0].square == piece.square and parts[0].bites == piece.bites
+  }
+
+  // One half lands on each side of the cut, or stays where it was if that side is the rim.
+  claim if parts.size == 2 {
+    is_straight_across(piece.square, parts[0].square, line.axis, max(line.index - 1, 0))
+      and is_straight_across(piece.square, parts[1].square, line.axis, min(line.index + 1, 4))
   }
 }
 
@@ -88,10 +107,10 @@ pub proof fn a_sweep_piles_just_what_is_between(
 ) {
   spec parts = piece.after(:sweep(line, reach), flame)
   spec is_between = line.index - reach <= piece.square.index(line.axis) <= line.index + reach
-  claim parts.size == 1
+  claim parts.size == 1 and parts[0].bites == piece.bites
   claim every part in parts {
     if is_between {
-      part.square.index(line.axis) == line.index
+      is_straight_across(piece.square, part.square, line.axis, line.index)
     } else {
       part.square == piece.square
     }
