@@ -6,7 +6,11 @@ import ./strokes { Stroke }
 
 pub type Griddle { pub readonly flame: Flame, pub readonly pieces: List<Piece> }
 
-pub fn Griddle.new(flame: Flame, take pieces: List<Piece>) -> Griddle { Griddle { flame, pieces } }
+pub fn Griddle.new(flame: Flame, take pieces: List<Piece>) -> Griddle {
+  claim result.flame == flame and result.pieces == pieces
+
+  Griddle { flame, pieces }
+}
 
 pub fn Griddle.after(self, stroke: Stroke) -> Griddle {
   claim every ingredient: Ingredient {
@@ -22,7 +26,23 @@ pub fn Griddle.after(self, stroke: Stroke) -> Griddle {
   Griddle { flame: @flame, pieces: parts }
 }
 
+// What's left of some pieces when each stroke has been played on each of them, once and in order.
+spec fn left_by(played: [Stroke], start: [Piece], flame: Flame) -> [Piece] {
+  last = played.last() else return start
+  left_by(played[..played.size - 1], start, flame).flat_map(piece => piece.after(last, flame))
+}
+
 pub fn Griddle.after_all(self, played: [Stroke]) -> Griddle {
+  claim result.pieces == left_by(played, @pieces, @flame)
+  claim result.flame == @flame
+
+  // Nothing turns raw again, and nothing cooks by more steps than there were strokes.
+  claim every part in result.pieces {
+    any piece in @pieces {
+      part.ingredient == piece.ingredient and piece.heat <= part.heat <= piece.heat + played.size
+    }
+  }
+
   // However long the game goes on, no food is lost and none appears.
   claim every ingredient: Ingredient {
     amount(result.pieces, ingredient) == amount(@pieces, ingredient)
