@@ -36,6 +36,11 @@ pub fn Order.is_served_by(self, played: [Stroke]) -> Bool {
 }
 
 pub fn Order.stars_for(self, stroke_count: Int) -> Int {
+  spec over_par = stroke_count - @recipe.size
+  claim (result == 3) == (over_par <= 0)
+  claim (result == 2) == (1 <= over_par <= 2)
+  claim (result == 1) == (over_par > 2)
+
   if stroke_count <= @par() { 3 } else if stroke_count <= @par() + 2 { 2 } else { 1 }
 }
 

@@ -11,10 +11,20 @@ pub fn Scores.record(edit self, id: Str, stroke_count: Int) {
   // Playing again never costs anyone a score.
   claim every other, before in old @fewest { @fewest.get(other) is some(now) and now <= before }
 
+  // No other order gains a score, or a better one.
+  claim every other: Text {
+    if other != id { @fewest.get(other) == (old @fewest).get(other) }
+  }
+
   @fewest[id] = min(stroke_count, @fewest.get(id) else stroke_count)
 }
 
 pub fn Scores.stars(self, order: Order) -> Int {
+  claim match @fewest.get(order.id) {
+    some(count) => result == order.stars_for(count)
+    none => result == 0
+  }
+
   @fewest.get(order.id).map(count => order.stars_for(count)) else 0
 }
 
