@@ -25,14 +25,31 @@ fn pieces_on(all: [Piece], square: Square) -> List<Piece> {
 
 fn is_occupied(all: [Piece], square: Square) -> Bool { all.any(piece => piece.square == square) }
 
-pub fn count_heaps(all: [Piece]) -> Int { squares.count(square => is_occupied(all, square)) }
+pub fn count_heaps(all: [Piece]) -> Int {
+  claim result == squares.count(square => all.any(piece => piece.square == square))
+
+  squares.count(square => is_occupied(all, square))
+}
 
 pub fn heaps(all: [Piece]) -> List<Heap> {
+  // There's one heap for each square that has food, and it holds just what's on that square.
+  claim result.map(heap => heap.square)
+    == squares.filter(square => all.any(piece => piece.square == square))
+  claim every heap in result {
+    heap.pieces == all.filter(piece => piece.square == heap.square)
+  }
+
   occupied = squares.filter(square => is_occupied(all, square))
   occupied.map(square => Heap { square, pieces: pieces_on(all, square) })
 }
 
 fn amount_on(all: [Piece], square: Square, ingredient: Ingredient) -> Int {
+  claim result == all.sum(piece => if piece.square == square and piece.ingredient == ingredient {
+    piece.bites
+  } else {
+    0
+  })
+
   all.sum(piece => if piece.square == square { piece.bites_of(ingredient) } else { 0 })
 }
 
@@ -46,7 +63,19 @@ fn are_alike(all: [Piece], one: Square, other: Square) -> Bool {
   )
 }
 
+spec fn is_fair(all: [Piece]) -> Bool {
+  every one in all {
+    every other in all {
+      every ingredient: Ingredient {
+        amount_on(all, one.square, ingredient) == amount_on(all, other.square, ingredient)
+      }
+    }
+  }
+}
+
 pub fn heaps_match(all: [Piece]) -> Bool {
+  claim result == is_fair(all)
+
   first = all.first() else return true
   all.all(piece => are_alike(all, piece.square, first.square))
 }
@@ -60,16 +89,8 @@ pub fn can_serve(all: [Piece], plates: Int) -> Bool {
     piece.ingredient.cooked_at <= piece.heat < piece.ingredient.burned_at
   }
 
-  spec is_fair = every one in all {
-    every other in all {
-      every ingredient: Ingredient {
-        amount_on(all, one.square, ingredient) == amount_on(all, other.square, ingredient)
-      }
-    }
-  }
-
   spec heap_count = squares.count(square => all.any(piece => piece.square == square))
-  claim result == (is_cooked and is_fair and heap_count == plates)
+  claim result == (is_cooked and is_fair(all) and heap_count == plates)
 
   all.all(piece => piece.doneness() == :cooked) and heaps_match(all) and count_heaps(all) == plates
 }
