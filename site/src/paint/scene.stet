@@ -41,6 +41,11 @@ pub fn paint(pen: Pen, scene: Scene) {
 }
 
 fn paint_cooking(pen: Pen, scene: Scene) {
+  // The preview is of the stroke that's aimed, on the griddle as it is now.
+  claim before steel.paint_landings(_, griddle, stroke) {
+    griddle == scene.griddle and scene.aim == stroke
+  }
+
   if scene.aim is some(stroke) {
     steel.paint_reach(pen, stroke)
     steel.paint_landings(pen, scene.griddle, stroke)

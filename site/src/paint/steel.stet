@@ -2,7 +2,8 @@
 import browser
 import ../blades { Blade }
 import ../griddle { Griddle }
-import ../layout { Point, arrange, cell, middle_of, rim, size }
+import ../layout { Point, cell, middle_of, rim, size }
+import ../preview
 import ../strokes { Stroke }
 import ./brush { Pen }
 import ./morsels
@@ -67,9 +68,6 @@ pub fn paint_reach(pen: Pen, stroke: Stroke) {
 // Shows faintly where the pieces that move will land.
 pub fn paint_landings(pen: Pen, griddle: Griddle, stroke: Stroke) {
   pen.global_alpha = 0.4
-  for pose in arrange(griddle.pieces.flat_map(piece => piece.struck(stroke))) {
-    if not griddle.pieces.has(pose.piece) { morsels.paint(pen, pose) }
-  }
-
+  for pose in preview.landings(griddle, stroke) { morsels.paint(pen, pose) }
   pen.global_alpha = 1
 }
