@@ -66,6 +66,8 @@ pub fn Pose.toward(self, other: Pose, share: F64) -> Pose {
 
 // Gives each piece a place in its heap, in the same order as the pieces.
 pub fn arrange(all: [Piece]) -> List<Pose> {
+  claim result.map(pose => pose.piece) == all
+
   List.filled_by(all.size, i => {
     piece = all[i]
     rank = all[..i].count(other => other.square == piece.square)

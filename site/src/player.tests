@@ -41,11 +41,16 @@ pub fn color_of(tab: BrowserTab, place: Str) -> TestColor {
   tab.color_at(css("#griddle"), x, y)
 }
 
+// The colors at some points of the picture, which is 728 units wide and high.
+pub fn colors_at(tab: BrowserTab, points: [(Int, Int)]) -> List<TestColor> {
+  scale = tab.bounding_box(css("#griddle")).width / 728.0
+  points.map(((x, y)) => tab.color_at(css("#griddle"), F64(x) * scale, F64(y) * scale))
+}
+
 // How many of the three stars over the plates are gold.
 pub fn drawn_stars(tab: BrowserTab) -> Int {
-  scale = tab.bounding_box(css("#griddle")).width / 728.0
   gold = TestColor { r: 255, g: 193, b: 69, a: 255 }
-  [292.0, 364.0, 436.0].count(x => tab.color_at(css("#griddle"), x * scale, 126.0 * scale) == gold)
+  colors_at(tab, [(292, 126), (364, 126), (436, 126)]).count(color => color == gold)
 }
 
 // The squares of a row where the canvas shows something pale, which the iron and the flame aren't.

@@ -155,6 +155,9 @@ fn paint_chili(pen: Pen, colors: Colors) {
 
 // A tag gives the piece's size in bites, and its color says how cooked it is.
 pub fn paint_tag(pen: Pen, pose: Pose) {
+  claim before brush.label(_, text) { text.to_int() == pose.piece.bites }
+  claim brush.label.calls.size == 1
+
   (face, ink) = tag_colors(pose.piece)
   radius = min(13.0, 5.0 + pose.radius * 0.25)
   at = pose.at.stepped(pose.outward, pose.radius * 0.75)

@@ -13,6 +13,11 @@ pub data Service { heaps: List<Heap>, stars: Int, age: F64 }
 const shreds_per_bite = 14
 
 pub fn paint(pen: Pen, service: Service, seconds: F64) {
+  // There's a plate for each heap, and that heap goes on it.
+  claim paint_plate.calls.size == service.heaps.size
+  claim paint_kottu.calls.size == service.heaps.size
+  claim before paint_kottu(_, heap) { service.heaps.get(paint_kottu.calls.size) == heap }
+
   pen.global_alpha = ease(service.age, 0.0, 0.4)
   brush.begin_box(pen, rim - 4.0, rim - 4.0, surface + 8.0, surface + 8.0, 13.0)
   brush.fill_glow(pen, center, surface * 0.7, "#6e1a26", "#26090e")

@@ -1,0 +1,57 @@
+import test_tabs { BrowserTab, TestColor, wait }
+import ./grid { squares }
+import ./notation { write_strokes }
+import ./orders { menu }
+import ./player { chop, color_of, colors_at, open_stall }
+
+with test_tabs
+
+// A point on the lower rim of each plate, for a table that's laid for so many.
+table plate_rims(count: Int) -> List<(Int, Int)> {
+  2    => [(221, 546), (506, 546)]
+  3    => [(174, 504), (364, 504), (554, 504)]
+  4    => [(244, 426), (484, 426), (244, 640), (484, 640)]
+  5    => [(172, 417), (364, 417), (556, 417), (268, 631), (460, 631)]
+  6    => [(172, 417), (364, 417), (556, 417), (172, 631), (364, 631), (556, 631)]
+  else => []
+}
+
+test "a served order is shown on as many plates as it has servings" {
+  set_time_limit(120s)
+  (index, plates) = each((1, 2), (5, 3), (4, 4), (9, 5), (7, 6))
+  tab = open_stall("/?order={menu[index].id}&strokes={write_strokes(menu[index].recipe)}")
+  wait(1500ms)
+  china = TestColor { r: 244, g: 239, b: 228, a: 255 }
+  expect colors_at(tab, plate_rims(plates)) == List.filled(plates, china)
+}
+
+// Which points of the green tag on C3 have the white ink of its number.
+fn ink_on_tag(tab: BrowserTab) -> List<Bool> {
+  wait(1s)
+  points = List.filled_by(35, i => (380 + i % 5 * 2, 389 + i / 5 * 2))
+  colors_at(tab, points).map(color => color.r > 150)
+}
+
+test "the number on a piece's tag stays the same as the piece cooks" {
+  set_time_limit(120s)
+  tab = open_stall("/?order=plain&strokes=xA")
+  first = ink_on_tag(tab)
+  expect first.has(true) and first.has(false)
+  chop(tab, "A")
+  expect ink_on_tag(tab) == first
+}
+
+test "the squares that glow are the ones that the order's flame heats" {
+  set_time_limit(120s)
+  (id, glowing) =
+    each(("low", "C3"), ("carrot", "C2 B3 C3 D3 C4"), ("egg", "B2 C2 D2 B3 C3 D3 B4 C4 D4"))
+
+  tab = open_stall("/?order={id}")
+  wait(500ms)
+  lit = squares.map(square => square.name()).filter(place => {
+    color = color_of(tab, place)
+    color.r > 150 and color.g < 100
+  })
+
+  expect lit.join(" ") == glowing
+}
