@@ -1,9 +1,7 @@
 import test_tabs { css, wait }
-import ./player { chop, color_of, drawn_in_row, hold, locate, open_stall, point, said, sweep }
+import ./player { chop, color_of, drawn_in_row, hold, locate, open_stall, point, said, sweep, untouched }
 
 with test_tabs
-
-const untouched = "Tap a mark on the rim to chop. Drag across the iron to sweep."
 
 test "the center of the griddle glows, and its corners don't" {
   tab = open_stall()

@@ -20,3 +20,14 @@ test "taps on the iron or a corner, wobbles, and drags that slide away do nothin
   expect meaning(244.0, 30.0, 364.0, 30.0) == "nothing"
   expect meaning(364.0, 364.0, 800.0, 364.0) == "nothing"
 }
+
+test "every stroke has a gesture that plays it, from anywhere in its squares" {
+  stroke = strokes.all[each(0..strokes.all.size)]
+  (line, reach) = (stroke.line(), stroke.reach())
+  offset = each(-59.0, 0.0, 59.0)
+  start = if line.index - reach >= 0 { line.index - reach } else { line.index + reach }
+  along = if reach == 0 { 30.0 } else { 364.0 }
+  from = Point.on(line.axis, 124.0 + 120.0 * F64(start) + offset, along)
+  to = Point.on(line.axis, 124.0 + 120.0 * F64(line.index) + offset, along)
+  expect stroke_between(from, to) == stroke
+}

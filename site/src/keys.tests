@@ -12,6 +12,22 @@ test "pressing a line's key again opens the blades, until they reach the rim" {
   }
 }
 
+test "each letter aims at its column, each number at its row, and H asks for a hint" {
+  tab = open_stall()
+  for key in ["a", "b", "c", "d", "e"] {
+    tab.press(key)
+    expect said(tab) == "Chop column {key.upper_ascii()}"
+  }
+
+  for row in 1..=5 {
+    tab.press("{row}")
+    expect said(tab) == "Chop row {row}"
+  }
+
+  tab.press("h")
+  expect said(tab) == "Try this: Chop column C." and tab.count(css(".beat")) == 0
+}
+
 test "the whole menu can be cooked from the keyboard" {
   set_time_limit(120s)
   tab = open_stall()

@@ -1,6 +1,8 @@
 // Plays the page as a person would, with the pointer on the canvas.
 import test_tabs { BrowserTab, TestColor, css, open_blank_tab, wait }
 
+pub const untouched = "Tap a mark on the rim to chop. Drag across the iron to sweep."
+
 pub fn open_stall(address: Str = "/", browser: Str = "tab") -> BrowserTab {
   tab = open_blank_tab(browser: browser)
   tab.set_frame_rate(4)

@@ -34,6 +34,9 @@ pub fn widest_reach(line: Line) -> Int { max(line.index, side - 1 - line.index) 
 
 // A sweep that's as near to this reach as fits, or a chop if the blades aren't apart at all.
 pub fn with_reach(line: Line, reach: Int) -> Stroke {
+  // The page makes its strokes here, so links, hints and the search for a par know of them all.
+  claim all.has(result)
+
   if Reach.of(min(reach, widest_reach(line))) is some(fitted) {
     :sweep(line, fitted)
   } else {
