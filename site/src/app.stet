@@ -4,9 +4,15 @@ import ./heap_list { HeapList }
 import ./help { Help }
 import ./keys
 import ./menu_card { MenuCard }
-import ./sound
+import ./sound { Loudspeaker }
 import ./stove { Stove }
 import ./ticket { Ticket }
+import ./web_audio { WebAudio }
+
+with Loudspeaker = WebAudio {}
+
+// No sound gets round the switch.
+claim never uses Loudspeaker except [sound.play]
 
 view Page() {
   <div class="stall dark" on.keydown={keys.press(event)}>

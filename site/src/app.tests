@@ -1,5 +1,7 @@
 import test_tabs { css, wait }
-import ./player { chop, color_of, drawn_in_row, hold, locate, open_stall, point, said, sweep, untouched }
+import ./player {
+  chop, color_of, drawn_in_row, hold, locate, open_stall, point, said, sweep, untouched,
+}
 
 with test_tabs
 
