@@ -27,7 +27,7 @@ pub fn Griddle.after(self, stroke: Stroke) -> Griddle {
 }
 
 // What's left of some pieces when each stroke has been played on each of them, once and in order.
-spec fn left_by(played: [Stroke], start: [Piece], flame: Flame) -> [Piece] {
+pub spec fn left_by(played: [Stroke], start: [Piece], flame: Flame) -> [Piece] {
   last = played.last() else return start
   left_by(played[..played.size - 1], start, flame).flat_map(piece => piece.after(last, flame))
 }

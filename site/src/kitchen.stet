@@ -22,6 +22,9 @@ pub live is_served = servings.can_serve(@griddle.pieces, @order.plates)
 pub live can_undo = @history.can_undo()
 pub live has_next_order = @order_index + 1 < menu.size
 
+// However the game was reached, it goes no further than the stroke that serves the order.
+tested claim @order.until_served(@played) == @played
+
 // A game that came from the address can be undone a stroke at a time, like any other.
 fn history_of(game: [Stroke]) -> undo.History<List<Stroke>> {
   var steps = undo.History<List<Stroke>>.new()

@@ -10,8 +10,8 @@ import ./strokes { Stroke }
 pub fn order_index() -> Int? { menu.find_where(order => router.query("order") == order.id) }
 
 pub fn played() -> List<Stroke> {
-  if order_index() is none { return [] }
-  notation.read_strokes(router.query("strokes") else "") else []
+  index = order_index() else return []
+  menu[index].until_served(notation.read_strokes(router.query("strokes") else "") else [])
 }
 
 task follow_game {

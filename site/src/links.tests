@@ -32,3 +32,10 @@ test "a damaged link opens a fresh griddle" {
   tab = open_stall(each("/?order=rice&strokes=xA", "/?order=plain&strokes=xA-s"))
   expect tab.is_visible("Order 1 of 12") and tab.count(css(".beat")) == 0
 }
+
+test "a link's game ends on the stroke that serves the order" {
+  set_time_limit(120s)
+  tab = open_stall("/?order=plain&strokes=xC-{each("xA", "xB")}")
+  expect said(tab) == "Served in 1 stroke, like the head cook!"
+  expect tab.address() == "/?order=plain&strokes=xC"
+}

@@ -1,7 +1,7 @@
 // The night's orders, from the easiest to the hardest.
 import ./food { Ingredient }
 import ./grid { Flame }
-import ./griddle { Griddle }
+import ./griddle { Griddle, left_by }
 import ./notation
 import ./pieces { amount }
 import ./servings
@@ -33,6 +33,25 @@ pub fn Order.shares(self) -> List<Share> {
 
 pub fn Order.is_served_by(self, played: [Stroke]) -> Bool {
   servings.can_serve(@start.after_all(played).pieces, @plates)
+}
+
+// Drops any strokes that come after the order has been served, since the game ends there.
+pub fn Order.until_served(self, played: [Stroke]) -> List<Stroke> {
+  claim played.starts_with(result)
+  claim every count in 0..result.size { not @is_served_by(played[..count]) }
+  claim result.size == played.size or @is_served_by(result)
+
+  var griddle = @start
+  for count, stroke in played {
+    invariant griddle.flame == @start.flame
+    invariant griddle.pieces == left_by(played[..count], @start.pieces, @start.flame)
+    invariant every earlier in 0..count { not @is_served_by(played[..earlier]) }
+
+    if servings.can_serve(griddle.pieces, @plates) { return played[..count] }
+    griddle = griddle.after(stroke)
+  }
+
+  played
 }
 
 pub fn Order.stars_for(self, stroke_count: Int) -> Int {
