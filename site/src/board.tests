@@ -55,3 +55,22 @@ test "the squares that glow are the ones that the order's flame heats" {
 
   expect lit.join(" ") == glowing
 }
+
+fn hex(color: TestColor) -> Text { "#{color.r.hex(2)}{color.g.hex(2)}{color.b.hex(2)}" }
+
+test "each ingredient is drawn in its own colors" {
+  set_time_limit(120s)
+  tab = open_stall("/?order=special")
+  wait(500ms)
+  expect ["A1", "E1", "A5", "E5"].map(place => hex(color_of(tab, place)))
+    == ["#ff9d14", "#dff5c4", "#ffd0a0", "#f5433f"]
+}
+
+test "an egg's yolk changes color once it's cooked, and again once it's burned" {
+  set_time_limit(120s)
+  (played, yolk) =
+    each(("s41-s51", "#ff9d14"), ("s41-x3-s51", "#ffcb2e"), ("s41-x3-x3-x3-s51", "#57463c"))
+  tab = open_stall("/?order=three&strokes={played}")
+  wait(500ms)
+  expect hex(color_of(tab, "B5")) == yolk
+}

@@ -1,5 +1,6 @@
 import ./helpers { moves }
 import ./orders { menu }
+import ./par { fewest_strokes }
 
 test "doing as the hints say serves any order, after a stroke of the player's own" {
   set_time_limit(120s)
@@ -19,4 +20,19 @@ test "doing as the hints say serves any order, after a stroke of the player's ow
 test "a finish that isn't in the recipe is found, and burned food has none" {
   expect for_game(menu[1], moves("sB1-sC2")) == :play(moves("x3")[0])
   expect for_game(menu[1], moves("sC2-xA-xA-xA")) == :go_back(3)
+}
+
+test "off the recipe, a hint begins the shortest finish, if that takes three strokes or fewer" {
+  set_time_limit(120s)
+  order = menu[each(2, 3, 4)]
+  stroke = strokes.all[each(0..strokes.all.size)]
+  if stroke == order.recipe[0] { return }
+  griddle = order.start.after(stroke)
+  shortest = fewest_strokes(griddle, order.plates, 3)
+  match for_game(order, [stroke]) {
+    :play(next) => expect fewest_strokes(griddle.after(next), order.plates, 2)
+        .map(count => count + 1)
+      == (shortest else 0)
+    :go_back(count) => expect shortest is none and count == 1
+  }
 }

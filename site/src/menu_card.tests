@@ -42,3 +42,13 @@ test "two tabs that cook at once both keep their scores" {
   chop(other, "C")
   expect one.texts(css(".total")) == ["★ 6"] and other.texts(css(".total")) == ["★ 6"]
 }
+
+test "scores that can't be read don't stop the game, or the next score" {
+  tab = open_stall()
+  tab.store(:local, "scores", "burnt")
+  tab.reload()
+  expect tab.is_visible("Order 1 of 12") and tab.texts(css(".total")) == ["★ 0"]
+  chop(tab, "C")
+  tab.reload()
+  expect tab.texts(css(".total")) == ["★ 3"]
+}

@@ -10,7 +10,7 @@ import ./strokes
 type Fingerprint = List<(Int, Bites, Index, Index, Int)>
 
 // The fewest strokes that serve a griddle, or none if that takes more than `limit`.
-fn fewest_strokes(start: Griddle, plates: Int, limit: Int) -> Int? {
+pub fn fewest_strokes(start: Griddle, plates: Int, limit: Int) -> Int? {
   if can_serve(start.pieces, plates) { return 0 }
   var reached: List<Griddle> = [start]
   var seen = Set<Fingerprint>()

@@ -27,7 +27,7 @@ test "a piece is previewed just where the stroke goes on to put it" {
   expect landings(griddle, stroke).all(pose => played.has((pose.piece.ingredient, pose.at)))
 }
 
-test "the canvas previews an aimed chop or sweep, until the aim is dropped" with test_tabs {
+test "the canvas previews an aimed chop or sweep, and a hinted one" with test_tabs {
   set_time_limit(120s)
   tab = open_stall()
   point(tab, "C")
@@ -36,4 +36,6 @@ test "the canvas previews an aimed chop or sweep, until the aim is dropped" with
   expect drawn_in_row(tab, 3) == "A3 C3"
   tab.press("escape")
   expect drawn_in_row(tab, 3) == "C3"
+  tab.press("h")
+  expect drawn_in_row(tab, 3) == "B3 C3 D3"
 }

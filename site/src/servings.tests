@@ -1,3 +1,4 @@
+import ./food { Bites }
 import ./helpers { laid }
 
 fn with_heat(layout: Str, heat: Int) -> List<Piece> {
@@ -35,4 +36,24 @@ test "heaps of the same size don't match if their mixtures differ" {
 test "heaps are listed in reading order" {
   found = heaps(laid("egg 1 A2, roti 2 E1, leek 1 A2").pieces)
   expect found.map(heap => "{heap.square.name()} {heap.pieces.size}") == ["E1 1", "A2 2"]
+}
+
+type Heat = Int where 0 <= it <= 2
+
+test "a heap's batches count every bite once, under its ingredient and heat" (
+  drawn: List<(Ingredient, Bites, Heat)>,
+) {
+  square = squares[0]
+  all = drawn.map(((ingredient, bites, heat)) => Piece { ingredient, bites, square, heat })
+  var expected = List<Batch>()
+  for ingredient in Ingredient.all {
+    for heat in 0..=2 {
+      bites = all
+        .filter(piece => piece.ingredient == ingredient and piece.heat == heat)
+        .sum(piece => piece.bites)
+      if bites > 0 { expected.push(Batch { ingredient, heat, bites }) }
+    }
+  }
+
+  expect Heap { square, pieces: all }.batches() == expected
 }
