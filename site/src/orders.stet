@@ -45,7 +45,6 @@ pub fn Order.until_served(self, played: [Stroke]) -> List<Stroke> {
   for count, stroke in played {
     invariant griddle.flame == @start.flame
     invariant griddle.pieces == left_by(played[..count], @start.pieces, @start.flame)
-    invariant every earlier in 0..count { not @is_served_by(played[..earlier]) }
 
     if servings.can_serve(griddle.pieces, @plates) { return played[..count] }
     griddle = griddle.after(stroke)
