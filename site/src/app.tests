@@ -59,6 +59,7 @@ test "a second finger doesn't disturb the first" {
   (other_x, other_y) = locate(tab, "A")
   tab.finger_down(css("#griddle"), x, y)
   tab.finger_down(css("#griddle"), other_x, other_y, finger: 2)
+  tab.finger_move(css("#griddle"), other_x, other_y + 200.0, finger: 2)
   tab.finger_up(finger: 2)
   expect said(tab) == "Chop column C"
   tab.finger_up()

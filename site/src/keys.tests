@@ -29,7 +29,7 @@ test "each letter aims at its column, each number at its row, and H asks for a h
 }
 
 test "the whole menu can be cooked from the keyboard" {
-  set_time_limit(120s)
+  set_time_limit(240s)
   tab = open_stall()
   for index, order in menu {
     if index > 0 { tab.press_in("Next order", "enter") }
@@ -41,6 +41,8 @@ test "the whole menu can be cooked from the keyboard" {
 
   tab.click("See your stars")
   expect tab.is_visible("36 of 36 stars")
+  tab.visit("/")
+  expect tab.is_visible("Order 1 of 12")
 }
 
 test "Escape, an undo or starting over drops the drag that's under way" {
