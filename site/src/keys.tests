@@ -1,6 +1,6 @@
 import test_tabs { css }
 import ./orders { menu }
-import ./player { chop, hold, open_stall, said }
+import ./player { chop, hold, open_stall, point, said }
 
 with test_tabs
 
@@ -64,4 +64,20 @@ test "keys don't reach the griddle through the help" {
   tab.press("z")
   tab.press("escape")
   expect tab.count(css(".beat")) == 1 and not tab.is_visible("Put the blades down")
+}
+
+test "Enter plays the stroke that the keys aimed, though the mouse was nudged" {
+  tab = open_stall("/?order=plain&strokes=xA-xA")
+  tab.click("Undo")
+  tab.press("b")
+  point(tab, "D4")
+  tab.press("enter")
+  expect tab.texts(css(".beat")) == ["A", "B"]
+}
+
+test "a key aims a chop, though the mouse rests on that line's mark" {
+  tab = open_stall()
+  point(tab, "C")
+  tab.press("c")
+  expect said(tab) == "Chop column C"
 }
