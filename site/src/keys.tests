@@ -1,4 +1,4 @@
-import test_tabs { css }
+import test_tabs { BrowserTab, css }
 import ./orders { menu }
 import ./player { chop, hold, open_stall, point, said }
 
@@ -80,4 +80,29 @@ test "a key aims a chop, though the mouse rests on that line's mark" {
   point(tab, "C")
   tab.press("c")
   expect said(tab) == "Chop column C"
+}
+
+// These are on the aimed line's own mark, on another mark, on the iron and off the griddle.
+const resting_places: List<Text?> = ["B", "3", "D4", none]
+
+fn rest_mouse(tab: BrowserTab, place: Text?) {
+  if place is some(name) { point(tab, name) } else { tab.hover(css("h1")) }
+}
+
+test "the keys aim and play the same stroke, wherever the mouse wanders between them" {
+  set_time_limit(120s)
+  before = resting_places[each(0..resting_places.size)]
+  tab = open_stall()
+  for after in resting_places {
+    rest_mouse(tab, before)
+    for aimed in ["Chop column B", "Sweep columns A–C onto B"] {
+      tab.press("b")
+      rest_mouse(tab, after)
+      expect said(tab) == aimed
+    }
+
+    tab.press("enter")
+    expect tab.name_of(css(".beat")) == "Sweep columns A–C onto B"
+    tab.press("z")
+  }
 }
