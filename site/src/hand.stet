@@ -9,10 +9,12 @@ import ./strokes { Stroke }
 data Grip { pointer: Int, from: Point }
 
 var grip: Grip? = none
-var lined_up: Stroke? = none
+var pointed: Stroke? = none
+var keyed: Stroke? = none
 pub var hint: Hint? = none
 
-pub live aim: Stroke? = if kitchen.is_served { none } else { @lined_up }
+// What the keys have aimed comes first, so the pointer has to be pressed to take over from them.
+pub live aim: Stroke? = if kitchen.is_served { none } else { @keyed else @pointed }
 
 // The blades hover over a hinted stroke while the player isn't aiming one.
 pub live poised: Stroke? = if @aim is none and @hint is some(:play(stroke)) { stroke } else { @aim }
@@ -25,9 +27,9 @@ pub fn ask_for_hint() {
 
 // Aiming at the same line again opens the blades a step, and after the widest sweep closes them.
 pub fn aim_at(line: Line) {
-  reach = if @lined_up is some(stroke) and stroke.line() == line { stroke.reach() + 1 } else { 0 }
+  reach = if @keyed is some(stroke) and stroke.line() == line { stroke.reach() + 1 } else { 0 }
   @grip = none
-  @lined_up = strokes.with_reach(line, reach % (strokes.widest_reach(line) + 1))
+  @keyed = strokes.with_reach(line, reach % (strokes.widest_reach(line) + 1))
 }
 
 fn point_of(event: PointerEvent) -> Point {
@@ -36,13 +38,14 @@ fn point_of(event: PointerEvent) -> Point {
 
 pub fn press(event: PointerEvent) {
   if event.button != 0 or is_other_finger(event) { return }
+  @keyed = none
   @grip = Grip { pointer: event.id, from: point_of(event) }
   follow(event)
 }
 
 pub fn follow(event: PointerEvent) {
   if is_other_finger(event) { return }
-  @lined_up = match @grip {
+  @pointed = match @grip {
     some(held) => gestures.stroke_between(held.from, point_of(event))
     none => gestures.chop_at(point_of(event))
   }
@@ -57,12 +60,13 @@ pub fn release(event: PointerEvent) {
 fn is_other_finger(event: PointerEvent) -> Bool { @grip is some(held) and held.pointer != event.id }
 
 pub fn leave() {
-  if @grip is none { @lined_up = none }
+  if @grip is none { @pointed = none }
 }
 
 pub fn let_go() {
   @grip = none
-  @lined_up = none
+  @pointed = none
+  @keyed = none
 }
 
 pub fn strike() {

@@ -106,3 +106,10 @@ test "the keys aim and play the same stroke, wherever the mouse wanders between 
     tab.press("z")
   }
 }
+
+test "a click plays its own stroke, and not the one that the keys had aimed" {
+  tab = open_stall()
+  tab.press("b")
+  chop(tab, "A")
+  expect tab.texts(css(".beat")) == ["A"]
+}
