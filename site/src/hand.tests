@@ -50,3 +50,11 @@ test "a pointer that leaves the griddle takes its aim with it" {
   tab.press("enter")
   expect said(tab) == untouched and tab.count(css(".beat")) == 0
 }
+
+test "a drag goes on when another pointer is interrupted, as a resting palm is" {
+  tab = open_stall()
+  touch(tab, "C3", "C1")
+  tab.fire_event(css("#griddle"), "pointercancel")
+  tab.finger_up()
+  expect tab.texts(css(".beat")) == ["1"]
+}
