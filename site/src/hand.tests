@@ -58,3 +58,17 @@ test "a drag goes on when another pointer is interrupted, as a resting palm is" 
   tab.finger_up()
   expect tab.texts(css(".beat")) == ["1"]
 }
+
+test "only the pointer that holds the blades can change, play or drop their stroke" {
+  set_time_limit(120s)
+  (from, to, aimed) = each(("A", "A", "Chop column A"), ("C3", "C1", "Sweep rows 1–3 onto 1"))
+  tab = open_stall()
+  touch(tab, from, to)
+  for event in ["pointerdown", "pointermove", "pointerup", "pointerleave", "pointercancel"] {
+    tab.fire_event(css("#griddle"), event)
+    expect (event, said(tab), tab.count(css(".beat"))) == (event, aimed, 0)
+  }
+
+  tab.finger_up()
+  expect tab.name_of(css(".beat")) == aimed
+}
