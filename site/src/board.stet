@@ -36,7 +36,7 @@ pub view Board() {
     on.pointerdown={hand.press(event)}
     on.pointermove={hand.follow(event)}
     on.pointerup={hand.release(event)}
-    on.pointercancel={hand.let_go()}
+    on.pointercancel={hand.interrupt(event)}
     on.pointerleave={hand.leave()}
     on.mount={await animate(element)}
   ></canvas>

@@ -57,6 +57,10 @@ pub fn release(event: PointerEvent) {
   strike()
 }
 
+pub fn interrupt(event: PointerEvent) {
+  if @grip?.pointer == event.id { let_go() }
+}
+
 fn is_other_finger(event: PointerEvent) -> Bool { @grip is some(held) and held.pointer != event.id }
 
 pub fn leave() {
