@@ -7,6 +7,9 @@ pub data Cue { hit: Hit, delay: F64 }
 
 // This is a port so that a test can listen in the browser's place.
 pub port Loudspeaker {
+  // A browser's sound may start asleep, and a phone puts it to sleep for a call.
+  wake() within 250ms -> awake | asleep
+
   play(cues: [Cue], bar_seconds: F64)
 }
 
@@ -21,5 +24,12 @@ pub fn play(hits: [Hit], position: F64, bar_seconds: F64) {
 
   if not @is_on or hits.is_empty() { return }
   cues = hits.map(hit => Cue { hit, delay: max(hit.at - position, 0.0) * bar_seconds })
+  wake()
   Loudspeaker.play(cues, bar_seconds)
+}
+
+action wake() {
+  overlap if running
+
+  _ = await Loudspeaker.wake()
 }

@@ -1,10 +1,16 @@
+import sim
 import test_tabs { wait }
 import ./player { chop, open_stall }
 
 // Stands in for the browser's sound. The tests read what was played from the port's calls.
-type Listener {}
+type Listener { waking_time: Duration = 0s }
 
 Listener is Loudspeaker {
+  fn wake(self) -> Loudspeaker.wake {
+    if @waking_time > 0s { Sim.delay(@waking_time.ms()) }
+    :awake
+  }
+
   fn play(self, _cues: [Cue], _bar_seconds: F64) {}
 }
 
@@ -71,4 +77,13 @@ test "the sound stays off after a reload" {
   expect heard().is_empty()
   tab.click("Turn the sound on")
   expect tab.is_visible("Turn the sound off")
+}
+
+test "nothing piles up while the browser has the sound suspended"
+    with Loudspeaker = Listener { waking_time: 1m } {
+  set_time_limit(120s)
+  tab = open_stall("/?order=egg&strokes=sC2-xC")
+  tab.click("Replay")
+  wait(3500ms)
+  expect not Loudspeaker.wake.calls.is_empty() and heard().size == 0
 }

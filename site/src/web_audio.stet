@@ -12,13 +12,20 @@ var opened: Speaker? = none
 pub data WebAudio {}
 
 pub WebAudio is Loudspeaker {
+  fn wake(self) -> Loudspeaker.wake { await resume() }
+
   fn play(self, cues: [Cue], bar_seconds: F64) { schedule(cues, bar_seconds) }
 }
 
-fn schedule(cues: [Cue], bar_seconds: F64) {
+fn resume() -> Loudspeaker.wake {
   if @opened is none and window.supports("AudioContext") { @opened = open_speaker() }
+  speaker = @opened else return :asleep
+  if speaker.context.state != :running { await speaker.context.resume() catch _ { return :asleep } }
+  :awake
+}
+
+fn schedule(cues: [Cue], bar_seconds: F64) {
   speaker = @opened else return
-  if speaker.context.state != :running { wake(speaker.context) }
   for cue in cues {
     time = speaker.context.current_time + cue.delay
     match cue.hit.voice {
@@ -27,13 +34,6 @@ fn schedule(cues: [Cue], bar_seconds: F64) {
       :drum => drum(speaker, cue.hit, time)
     }
   }
-}
-
-// A phone suspends the page's sound for a call. If it won't resume yet, the next hit asks again.
-action wake(context: AudioContext) {
-  restart if running
-
-  await context.resume() catch _ { return }
 }
 
 fn open_speaker() -> Speaker {
