@@ -22,6 +22,9 @@ pub fn toggle() { @setting.set(not @is_on) }
 pub fn play(hits: [Hit], position: F64, bar_seconds: F64) {
   claim before Loudspeaker.play { old @is_on }
 
+  // A sleeping loudspeaker would save up all that it was given, and play it at once when it woke.
+  claim before Loudspeaker.play { last Loudspeaker.wake returned :awake }
+
   if not @is_on or hits.is_empty() { return }
   cues = hits.map(hit => Cue { hit, delay: max(hit.at - position, 0.0) * bar_seconds })
   wake()
