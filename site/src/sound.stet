@@ -18,21 +18,23 @@ pub live is_on = @setting.value
 
 pub fn toggle() { @setting.set(not @is_on) }
 
-// Plays the hits at their times, given that the music is now at `position`, in bars.
-pub fn play(hits: [Hit], position: F64, bar_seconds: F64) {
-  claim before Loudspeaker.play { old @is_on }
+// Plays the hits at their times, given that the music is now at `position`, in bars. They're
+// dropped if the loudspeaker doesn't wake in time.
+pub action play(hits: List<Hit>, position: F64, bar_seconds: F64) {
+  overlap if running
+
+  claim before Loudspeaker.play { @is_on }
 
   // A sleeping loudspeaker would save up all that it was given, and play it at once when it woke.
   claim before Loudspeaker.play { last Loudspeaker.wake returned :awake }
 
   if not @is_on or hits.is_empty() { return }
-  cues = hits.map(hit => Cue { hit, delay: max(hit.at - position, 0.0) * bar_seconds })
-  wake()
+  asked_at = Clock.monotonic()
+  answer = await Loudspeaker.wake()
+  if answer is not :awake or not @is_on { return }
+
+  // The music has moved on while the loudspeaker woke.
+  now = position + (Clock.monotonic() - asked_at).float_seconds() / bar_seconds
+  cues = hits.map(hit => Cue { hit, delay: max(hit.at - now, 0.0) * bar_seconds })
   Loudspeaker.play(cues, bar_seconds)
-}
-
-action wake() {
-  overlap if running
-
-  _ = await Loudspeaker.wake()
 }

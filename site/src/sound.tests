@@ -1,14 +1,12 @@
-import sim
 import test_tabs { wait }
 import ./player { chop, open_stall }
 
 // Stands in for the browser's sound. The tests read what was played from the port's calls.
-type Listener { waking_time: Duration = 0s }
+type Listener { is_suspended: Bool = false }
 
 Listener is Loudspeaker {
   fn wake(self) -> Loudspeaker.wake {
-    if @waking_time > 0s { Sim.delay(@waking_time.ms()) }
-    :awake
+    if @is_suspended { :asleep } else { :awake }
   }
 
   fn play(self, _cues: [Cue], _bar_seconds: F64) {}
@@ -80,10 +78,19 @@ test "the sound stays off after a reload" {
 }
 
 test "nothing piles up while the browser has the sound suspended"
-    with Loudspeaker = Listener { waking_time: 1m } {
+    with Loudspeaker = Listener { is_suspended: true } {
   set_time_limit(120s)
   tab = open_stall("/?order=egg&strokes=sC2-xC")
   tab.click("Replay")
   wait(3500ms)
   expect not Loudspeaker.wake.calls.is_empty() and heard().size == 0
+}
+
+test "a stroke that the loudspeaker sleeps through is dropped, and the next is heard" {
+  tab = open_stall()
+  Loudspeaker.wake.answer_next(each(:asleep, :timed_out))
+  chop(tab, "A")
+  expect heard().is_empty()
+  chop(tab, "A")
+  expect heard().map(cue => cue.delay.to_fixed(2)) == ["0.10", "0.20", "0.30"]
 }

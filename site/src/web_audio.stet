@@ -25,7 +25,7 @@ fn resume() -> Loudspeaker.wake {
 }
 
 fn schedule(cues: [Cue], bar_seconds: F64) {
-  speaker = @opened else return
+  speaker = @opened else panic("the loudspeaker is only played once it has woken")
   for cue in cues {
     time = speaker.context.current_time + cue.delay
     match cue.hit.voice {
