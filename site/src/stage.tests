@@ -75,3 +75,11 @@ test "a piece's tag changes color as it cooks and burns" {
     chop(tab, "A")
   }
 }
+
+test "with reduced motion, a replay counts in on the griddle that the order began with" {
+  tab = open_stall("/?order=plain&strokes=xC")
+  tab.set_reduced_motion(true)
+  tab.click("Replay")
+  wait(500ms)
+  expect ["B3", "C3", "D3"].filter(place => color_of(tab, place).g > 120) == ["C3"]
+}
