@@ -56,8 +56,13 @@ pub fn drawn_stars(tab: BrowserTab) -> Int {
 }
 
 // The squares of a row where the canvas shows something pale, which the iron and the flame aren't.
-pub fn drawn_in_row(tab: BrowserTab, row: Int) -> Text {
-  wait(1s)
+pub fn pale_in_row(tab: BrowserTab, row: Int) -> Text {
   places = ["A", "B", "C", "D", "E"].map(column => "{column}{row}")
   places.filter(place => color_of(tab, place).g > 120).join(" ")
+}
+
+// The same, once any stroke has had time to land.
+pub fn drawn_in_row(tab: BrowserTab, row: Int) -> Text {
+  wait(1s)
+  pale_in_row(tab, row)
 }

@@ -1,5 +1,5 @@
 import test_tabs { becomes_true, css, wait }
-import ./player { chop, color_of, drawn_in_row, drawn_stars, open_stall, sweep }
+import ./player { chop, color_of, drawn_in_row, drawn_stars, open_stall, pale_in_row, sweep }
 
 with test_tabs
 
@@ -82,4 +82,19 @@ test "with reduced motion, a replay counts in on the griddle that the order bega
   tab.click("Replay")
   wait(500ms)
   expect ["B3", "C3", "D3"].filter(place => color_of(tab, place).g > 120) == ["C3"]
+}
+
+test "each bar of a replay ends on the griddle that its stroke left, with full or reduced motion" {
+  set_time_limit(120s)
+  tab = open_stall("/?order=plain&strokes=sD1-sA3-xA")
+  tab.set_reduced_motion(each(false, true))
+  tab.set_frame_rate(10)
+  wait(500ms)
+  tab.click("Replay")
+
+  // The first bar is the count-in, which has no stroke.
+  for expected in ["C3", "D3", "A3", "A3 B3"] {
+    wait(900ms)
+    expect pale_in_row(tab, 3) == expected
+  }
 }
