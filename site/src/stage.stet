@@ -92,9 +92,10 @@ fn moving_scene() -> Scene {
   }
 }
 
-// For someone who has asked for less motion, everything is shown where it will end up.
+// For someone who has asked for less motion, everything is shown where it will end up. A stroke
+// that's held ready through the count-in hasn't begun, so it moves nothing yet.
 fn still_scene() -> Scene {
-  landed = @swinging.map(swung => Swing { ..swung, progress: 1.0 })
+  landed = @swinging.map(swung => Swing { ..swung, progress: swung.progress.ceil() })
   Scene {
     ..moving_scene(),
     swing: landed,
