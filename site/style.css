@@ -64,6 +64,9 @@ canvas {
 
 canvas.aiming { cursor: pointer }
 
+/* A stroke's tooltip opens over the buttons, so it lets clicks through. */
+.tip { pointer-events: none }
+
 dialog { width: min(46rem, 100vw - 1.5rem); max-width: none; background: #211813 }
 .dialog-top { display: flex; align-items: start; justify-content: space-between }
 .dialog-top h2 { margin: 0; color: var(--turmeric); font: 700 1.4rem var(--font-heading) }

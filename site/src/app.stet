@@ -1,5 +1,6 @@
 import icons { Icon }
 import widgets/toasts
+import widgets/tooltips
 import ./heap_list { HeapList }
 import ./help { Help }
 import ./keys
@@ -30,6 +31,7 @@ view Page() {
       <HeapList/>
     </main>
     <toasts.ToastList/>
+    <tooltips.Tooltips popup_class="tip"/>
   </div>
 }
 

@@ -20,7 +20,7 @@ test "a touch that's interrupted plays nothing, and the next one plays as usual"
   expect said(tab) == untouched and tab.count(css(".beat")) == 0
   touch(tab, from, to)
   tab.finger_up()
-  expect tab.count(css(".beat")) == 1 and tab.attribute(css(".beat"), "title") == aimed
+  expect tab.count(css(".beat")) == 1 and tab.attribute(css(".beat"), "data-tip") == aimed
 }
 
 test "the right button doesn't grip the blades" {

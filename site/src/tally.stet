@@ -15,7 +15,8 @@ pub view Tally() {
           class="beat"
           class.late={i >= @par}
           class.sounding={stage.replayed_bar == i}
-          title={stroke.describe()}
+          tabindex="0"
+          data-tip={stroke.describe()}
           aria-label={stroke.describe()}
         >
           <StrokeIcon stroke={stroke}/>{stroke.line().mark()}

@@ -16,3 +16,14 @@ test "the keyboard can find out how far each sweep reached, as the mouse can" {
   wait(500ms)
   expect tab.texts(role(:tooltip)) == ["Sweep columns B–D onto C"]
 }
+
+test "a stroke's tooltip doesn't get in the way of the buttons that it covers" {
+  tab = open_stall("/?order=low&strokes=sC1-sC2")
+  tab.hover(css(".beat:first-child"))
+  wait(500ms)
+  (tip, button) = (tab.bounding_box(role(:tooltip)), tab.bounding_box("Start over"))
+  tab.point_at("Start over", tip.x + tip.width / 2.0 - button.x, tip.y + 5.0 - button.y)
+  tab.pointer_down()
+  tab.pointer_up()
+  expect tab.count(css(".beat")) == 0
+}
