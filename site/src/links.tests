@@ -39,3 +39,12 @@ test "a link's game ends on the stroke that serves the order" {
   expect said(tab) == "Served in 1 stroke, like the head cook!"
   expect tab.address() == "/?order=plain&strokes=xC"
 }
+
+test "Back returns to a game that was left for another order" {
+  tab = open_stall("/?order=egg")
+  sweep(tab, "A3", "C3")
+  tab.click("Menu")
+  tab.click(css(".dish:last-child"))
+  tab.back()
+  expect tab.is_visible("Egg kottu") and tab.texts(css(".beat")) == ["C"]
+}
