@@ -1,4 +1,4 @@
-import test_tabs { css, wait }
+import test_tabs { BrowserTab, css, wait }
 import ./player { chop, open_stall, said, sweep }
 
 with test_tabs
@@ -47,4 +47,39 @@ test "Back returns to a game that was left for another order" {
   tab.click(css(".dish:last-child"))
   tab.back()
   expect tab.is_visible("Egg kottu") and tab.texts(css(".beat")) == ["C"]
+}
+
+// The order's title, and the mark of each stroke.
+fn game_shown(tab: BrowserTab) -> Text { tab.texts(css(".ticket h2, .beat")).join(" ") }
+
+test "Back and Forward go through each game as it was left, however it was left" {
+  set_time_limit(120s)
+  tab = open_stall()
+  chop(tab, "A")
+  chop(tab, "C")
+  tab.click("Next order")
+  chop(tab, "1")
+  for place in [5, 1] {
+    tab.click("Menu")
+    tab.click(css(".dish:nth-child({place})"))
+  }
+
+  chop(tab, "B")
+  if each(false, true) { tab.reload() }
+  games = [
+    ("Plain, for two A C", "/?order=plain&strokes=xA-xC"),
+    ("Egg kottu 1", "/?order=egg&strokes=x1"),
+    ("Family table", "/?order=family&strokes="),
+    ("Plain, for two B", "/?order=plain&strokes=xB"),
+  ]
+
+  for game in reverse games[..3] {
+    tab.back()
+    expect (game_shown(tab), tab.address()) == game
+  }
+
+  for game in games[1..] {
+    tab.forward()
+    expect (game_shown(tab), tab.address()) == game
+  }
 }
