@@ -53,9 +53,11 @@ pub fn start_over() {
   stage.clear()
 }
 
-pub fn open_order(index: Int) {
+pub fn open_order(index: Int) { open_game(index, []) }
+
+pub fn open_game(index: Int, take game: List<Stroke>) {
   @order_index = index
-  @played = []
-  @history.clear()
+  @history = history_of(game)
+  @played = game
   stage.clear()
 }

@@ -14,10 +14,21 @@ pub fn played() -> List<Stroke> {
   menu[index].until_served(notation.read_strokes(router.query("strokes") else "") else [])
 }
 
+// Opening another order is a step in the browser's history, so the game that it leaves isn't lost.
 task follow_game {
   restart on kitchen.order_index, kitchen.played
 
-  router.replace("?order={kitchen.order.id}&strokes={notation.write_strokes(kitchen.played)}")
+  address: Href = "?order={kitchen.order.id}&strokes={notation.write_strokes(kitchen.played)}"
+  is_another_order = order_index() is some(index) and index != kitchen.order_index
+  if is_another_order { router.step(address) } else { router.replace(address) }
+}
+
+task follow_back_and_forward {
+  restart on router.url
+
+  if router.arrival == :back_forward and order_index() is some(index) {
+    kitchen.open_game(index, played())
+  }
 }
 
 pub action share() {

@@ -47,6 +47,8 @@ test "Back returns to a game that was left for another order" {
   tab.click(css(".dish:last-child"))
   tab.back()
   expect tab.is_visible("Egg kottu") and tab.texts(css(".beat")) == ["C"]
+  tab.click("Undo")
+  expect tab.address() == "/?order=egg&strokes=" and tab.is_disabled("Undo")
 }
 
 // The order's title, and the mark of each stroke.
