@@ -5,6 +5,8 @@ import ./heap_list { HeapList }
 import ./help { Help }
 import ./keys
 import ./menu_card { MenuCard }
+import ./paint/scene
+import ./paint/steel
 import ./sound { Loudspeaker }
 import ./stove { Stove }
 import ./ticket { Ticket }
@@ -12,8 +14,11 @@ import ./web_audio { WebAudio }
 
 with Loudspeaker = WebAudio {}
 
-// No sound gets round the switch.
+// Nothing gets round the switch to the loudspeaker.
 claim never uses Loudspeaker except [sound.play]
+
+// Every preview goes through the function that claims which griddle and stroke it shows.
+claim never uses steel.paint_landings except [scene.paint_cooking]
 
 view Page() {
   <div class="stall dark" on.keydown={keys.press(event)}>

@@ -20,7 +20,10 @@ pub WebAudio is Loudspeaker {
 fn resume() -> Loudspeaker.wake {
   if @opened is none and window.supports("AudioContext") { @opened = open_speaker() }
   speaker = @opened else return :asleep
-  if speaker.context.state != :running { await speaker.context.resume() catch _ { return :asleep } }
+  if speaker.context.state != :running {
+    await speaker.context.resume() catch _ { return :asleep }
+  }
+
   :awake
 }
 
