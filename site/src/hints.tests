@@ -1,4 +1,5 @@
 import ./helpers { moves }
+import ./notation { write_strokes }
 import ./orders { menu }
 import ./par { fewest_strokes }
 
@@ -35,4 +36,26 @@ test "off the recipe, a hint begins the shortest finish, if that takes three str
       == (shortest else 0)
     :go_back(count) => expect shortest is none and count == 1
   }
+}
+
+fn hinted(id: Str, game: Str) -> Text {
+  order = menu.first_where(order => order.id == id) else panic("the test's order is misspelled")
+  match for_game(order, if game.is_empty() { [] } else { moves(game) }) {
+    :play(stroke) => write_strokes([stroke])
+    :go_back(count) => "undo {count}"
+  }
+}
+
+test "a player who's on course for par is told a stroke that leads there" {
+  set_time_limit(120s)
+  expect hinted("special", "s32") is "sB1" | "sB2"
+  expect hinted("cricket", "x2") is "sB3" | "sC2" | "sD2" | "sD3"
+  expect hinted("cricket", "") == "xE"
+}
+
+test "a player who's stuck is sent back no further than par needs" {
+  set_time_limit(120s)
+  expect hinted("special", "s32-sB1-sC2-xA-xA-xA") == "undo 4"
+  expect hinted("special", "s32-xA") == "undo 1"
+  expect hinted("egg", "sC2-xA-xA-xA") == "undo 3"
 }
