@@ -1,7 +1,8 @@
+import random
 import ./helpers { moves }
 import ./notation { write_strokes }
 import ./orders { menu }
-import ./par { fewest_strokes }
+import ./par { Course, fewest_strokes }
 
 test "doing as the hints say serves any order, after a stroke of the player's own" {
   set_time_limit(120s)
@@ -58,4 +59,48 @@ test "a player who's stuck is sent back no further than par needs" {
   expect hinted("special", "s32-sB1-sC2-xA-xA-xA") == "undo 4"
   expect hinted("special", "s32-xA") == "undo 1"
   expect hinted("egg", "sC2-xA-xA-xA") == "undo 3"
+}
+
+// Checks a game's hint against the rule, and against a search of every game.
+fn expect_right_hint(order: Order, course: Course, played: [Stroke]) {
+  game = "{order.id} {write_strokes(played)}"
+  hint = for_game(order, played)
+  if course.has(played) {
+    expect (game, hint is :play(next) and course.has(played + [next])) == (game, true)
+    if order.recipe.starts_with(played) { expect hint == :play(order.recipe[played.size]) }
+    return
+  }
+
+  griddle = order.start.after_all(played)
+  if fewest_strokes(griddle, order.plates, 3) is some(count) {
+    rest = if hint is :play(next) {
+      fewest_strokes(griddle.after(next), order.plates, 2)
+    } else {
+      none
+    }
+
+    expect (game, rest) == (game, some(count - 1))
+  } else {
+    var count = 1
+    while not course.has(played[..played.size - count]) { count += 1 }
+    expect (game, hint) == (game, Hint.go_back(count))
+  }
+}
+
+test "every griddle that can make par is hinted toward it, and so are games that stray from one" {
+  set_time_limit(240s)
+  index = each(0..menu.size)
+  order = menu[index]
+  course = Course(order)
+  expect course.has([])
+  for played in course.games { expect_right_hint(order, course, played) }
+
+  var dice = random.new(u64(index))
+  for _ in 0..20 {
+    var played = copy course.games[dice.below(course.games.size)]
+    for _ in 0..=dice.below(3) { played.push(strokes.all[dice.below(strokes.all.size)]) }
+    if order.until_served(played) == played and not order.is_served_by(played) {
+      expect_right_hint(order, course, played)
+    }
+  }
 }

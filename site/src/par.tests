@@ -2,10 +2,10 @@
 import ./food { Bites }
 import ./grid { Index }
 import ./griddle { Griddle }
-import ./orders { menu }
+import ./orders { Order, menu }
 import ./pieces { Piece }
 import ./servings { can_serve }
-import ./strokes
+import ./strokes { Stroke }
 
 type Fingerprint = List<(Int, Bites, Index, Index, Int)>
 
@@ -29,6 +29,42 @@ pub fn fewest_strokes(start: Griddle, plates: Int, limit: Int) -> Int? {
   }
 
   none
+}
+
+// Every way to make an order's par. `games` has one game for each griddle along those ways.
+pub type Course {
+  order: Order,
+  verdicts: Map<(Int, Fingerprint), Bool> = Map(),
+  pub readonly games: List<List<Stroke>> = [],
+}
+
+pub fn Course.new(order: Order) -> Course {
+  var course = Course { order }
+  _ = course.explore([], order.start)
+  course
+}
+
+fn Course.explore(edit self, played: [Stroke], griddle: Griddle) -> Bool {
+  strokes_left = @order.par() - played.size
+  if griddle.pieces.any(piece => is_hopeless(piece, strokes_left)) { return false }
+  if strokes_left == 0 { return can_serve(griddle.pieces, @order.plates) }
+  place = (played.size, fingerprint(griddle.pieces))
+  if @verdicts.get(place) is some(verdict) { return verdict }
+
+  var leads_to_par = false
+  for stroke in strokes.all {
+    if @explore(played + [stroke], griddle.after(stroke)) { leads_to_par = true }
+  }
+
+  @verdicts[place] = leads_to_par
+  if leads_to_par { @games.push(played) }
+  leads_to_par
+}
+
+// Whether a game has made par, or still can.
+pub fn Course.has(self, played: [Stroke]) -> Bool {
+  if played.size == @order.par() { return @order.is_served_by(played) }
+  @verdicts.get((played.size, fingerprint(@order.start.after_all(played).pieces))) == true
 }
 
 // It's proved that a stroke adds one step of heat or none, so this rules out no game that serves.
