@@ -1,6 +1,7 @@
 import test_tabs { css, wait }
 import ./player {
-  chop, color_of, drawn_in_row, hold, locate, open_stall, point, said, sweep, untouched,
+  chop, color_of, drawn_in_row, hold, locate, open_stall, point, said, said_after_thought, sweep,
+  untouched,
 }
 
 with test_tabs
@@ -74,7 +75,7 @@ test "a hint costs no stroke, and lasts until the griddle changes" {
   expect said(tab) == "It's all cooked. Now make 2 matching heaps."
   for _ in 0..4 { chop(tab, "A") }
   tab.click("Hint")
-  expect said(tab) == "No quick finish from here. Undo 5 strokes and ask again."
+  expect said_after_thought(tab) == "No quick finish from here. Undo 5 strokes and ask again."
 }
 
 test "the page fits a phone, a tablet and a small laptop" {

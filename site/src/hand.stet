@@ -1,4 +1,5 @@
 // The stroke that's being lined up, and hasn't been played yet.
+import worker
 import ./gestures
 import ./grid { Line }
 import ./hints { Hint }
@@ -13,6 +14,8 @@ var pointed: Stroke? = none
 var keyed: Stroke? = none
 pub var hint: Hint? = none
 
+pub live is_awaiting_hint = think.running
+
 // What the keys have aimed comes first, so the pointer has to be pressed to take over from them.
 pub live aim: Stroke? = if kitchen.is_served { none } else { @keyed else @pointed }
 
@@ -22,7 +25,23 @@ pub live poised: Stroke? = if @aim is none and @hint is some(:play(stroke)) { st
 pub fn ask_for_hint() {
   if kitchen.is_served { return }
   let_go()
-  @hint = hints.for_game(kitchen.order, kitchen.played)
+  if @hint is none { @hint = hints.from_recipe(kitchen.order, kitchen.played) }
+  if @hint is none { think() }
+}
+
+action think() {
+  skip if running
+
+  (order, played) = (kitchen.order, kitchen.played)
+  answer = await worker.run(() => hints.for_game(order, played))
+
+  // A page that has gone offline may not get a worker, and then a short stall beats no hint.
+  @hint = answer else hints.for_game(order, played)
+}
+
+fn put_hint_away() {
+  think.stop()
+  @hint = none
 }
 
 // Aiming at the same line again opens the blades a step, and after the widest sweep closes them.
@@ -83,5 +102,5 @@ task drop_stale_aim {
   restart on kitchen.order_index, kitchen.played
 
   let_go()
-  @hint = none
+  put_hint_away()
 }

@@ -1,5 +1,8 @@
-import test_tabs { BrowserTab, css }
-import ./player { chop, hold, locate, open_stall, point, said, untouched }
+import sim { always }
+import test_tabs { BrowserTab, css, wait }
+import ./player {
+  chop, hold, locate, open_stall, point, said, said_after_thought, thinking, untouched,
+}
 
 with test_tabs
 
@@ -71,4 +74,54 @@ test "only the pointer that holds the blades can change, play or drop their stro
 
   tab.finger_up()
   expect tab.name_of(css(".beat")) == aimed
+}
+
+fn shows_hint(tab: BrowserTab) -> Bool {
+  said(tab).starts_with("Try this") or said(tab).starts_with("No quick finish")
+}
+
+test "a stroke is played while the head cook thinks, and then her hint never comes" {
+  set_time_limit(120s)
+  tab = open_stall("/?order=special&strokes=s32")
+  tab.click("Hint")
+  expect said(tab) == thinking
+  chop(tab, "A")
+  expect tab.texts(css(".beat")) == ["3", "A"] and said(tab) != thinking
+  always(() => not shows_hint(tab), () => wait(6s))
+  tab.click("Hint")
+  expect said_after_thought(tab) == "No quick finish from here. Undo 2 strokes and ask again."
+}
+
+type Change = stroke | stroke_and_undo | undo | start_over | menu | back
+
+test "a hint doesn't outlive its game, however that changes, and whether or not it had come" {
+  set_time_limit(120s)
+  change = Change.all[each(0..Change.all.size)]
+  tab = open_stall()
+  tab.click("Menu")
+  tab.click(css(".dish:nth-child(2)"))
+  for key in ["b", "b", "enter", "h"] { tab.press(key) }
+  expect said(tab) == thinking
+  if each(false, true) { expect said_after_thought(tab).starts_with("Try this") }
+
+  match change {
+    :stroke => for key in ["a", "enter"] { tab.press(key) }
+    :stroke_and_undo => for key in ["a", "enter", "z"] { tab.press(key) }
+    :undo => tab.click("Undo")
+    :start_over => tab.click("Start over")
+    :menu => for target in ["Menu", css(".dish:nth-child(3)")] { tab.click(target) }
+    :back => tab.back()
+  }
+
+  always(() => not shows_hint(tab) and said(tab) != thinking, () => wait(1s))
+}
+
+test "a hint that comes during a drag leaves the drag alone" {
+  tab = open_stall("/?order=egg&strokes=sB1")
+  tab.click("Hint")
+  hold(tab, "C3", "C1")
+  wait(1s)
+  expect said(tab) == "Sweep rows 1–3 onto 1"
+  tab.pointer_up()
+  expect tab.texts(css(".beat")) == ["B", "1"]
 }

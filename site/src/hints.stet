@@ -9,12 +9,19 @@ const foresight = 3
 
 pub type Hint = play(Stroke) | go_back(stroke_count: Int)
 
+// Her own next stroke, if the player has followed her recipe so far.
+pub fn from_recipe(order: Order, played: [Stroke]) -> Hint? {
+  if not order.recipe.starts_with(played) { return none }
+  :play(try order.recipe.get(played.size))
+}
+
 // She follows her recipe while the player does. Otherwise she looks for a quick finish, and if she
 // sees none, she sends the player back to where they left the recipe.
 pub fn for_game(order: Order, played: [Stroke]) -> Hint {
+  if from_recipe(order, played) is some(hint) { return hint }
+
   var shared = 0
   while shared < played.size and order.recipe.get(shared) == played[shared] { shared += 1 }
-  if shared == played.size and order.recipe.get(shared) is some(next) { return :play(next) }
 
   griddle = order.start.after_all(played)
   for count in 1..=foresight {

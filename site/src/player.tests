@@ -1,7 +1,8 @@
 // Plays the page as a person would, with the pointer on the canvas.
-import test_tabs { BrowserTab, TestColor, css, open_blank_tab, wait }
+import test_tabs { BrowserTab, TestColor, becomes_true, css, open_blank_tab, wait }
 
 pub const untouched = "Tap a mark on the rim to chop. Drag across the iron to sweep."
+pub const thinking = "The head cook is thinking…"
 
 pub fn open_stall(address: Str = "/", browser: Str = "tab") -> BrowserTab {
   tab = open_blank_tab(browser: browser)
@@ -37,6 +38,12 @@ pub fn sweep(tab: BrowserTab, from: Str, to: Str) {
 pub fn chop(tab: BrowserTab, mark: Str) { sweep(tab, mark, mark) }
 
 pub fn said(tab: BrowserTab) -> Text { tab.texts(css(".advice")).join("") }
+
+// What's said once the head cook has finished thinking.
+pub fn said_after_thought(tab: BrowserTab) -> Text {
+  expect becomes_true(5s, () => said(tab) != thinking)
+  said(tab)
+}
 
 pub fn color_of(tab: BrowserTab, place: Str) -> TestColor {
   (x, y) = locate(tab, place)

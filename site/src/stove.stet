@@ -15,6 +15,8 @@ live message = if kitchen.is_served {
   advice.on_aim(kitchen.griddle, stroke)
 } else if hand.hint is some(hint) {
   advice.on_hint(hint)
+} else if hand.is_awaiting_hint {
+  "The head cook is thinking…"
 } else if kitchen.played.is_empty() {
   "Tap a mark on the rim to chop. Drag across the iron to sweep."
 } else {
