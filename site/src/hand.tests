@@ -89,7 +89,7 @@ test "a stroke is played while the head cook thinks, and then her hint never com
   expect tab.texts(css(".beat")) == ["3", "A"] and said(tab) != thinking
   always(() => not shows_hint(tab), () => wait(6s))
   tab.click("Hint")
-  expect said_after_thought(tab) == "No quick finish from here. Undo 2 strokes and ask again."
+  expect said_after_thought(tab) == "No quick finish from here. Undo 1 stroke and ask again."
 }
 
 type Change = stroke | stroke_and_undo | undo | start_over | menu | back

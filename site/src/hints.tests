@@ -24,15 +24,16 @@ test "a finish that isn't in the recipe is found, and burned food has none" {
   expect for_game(menu[1], moves("sC2-xA-xA-xA")) == :go_back(3)
 }
 
-test "off the recipe, a hint begins the shortest finish, if that takes three strokes or fewer" {
+test "off the recipe, a hint begins the shortest finish, if that's within par or three strokes" {
   set_time_limit(120s)
   order = menu[each(2, 3, 4)]
   stroke = strokes.all[each(0..strokes.all.size)]
   if stroke == order.recipe[0] { return }
   griddle = order.start.after(stroke)
-  shortest = fewest_strokes(griddle, order.plates, 3)
+  limit = max(order.par() - 1, 3)
+  shortest = fewest_strokes(griddle, order.plates, limit)
   match for_game(order, [stroke]) {
-    :play(next) => expect fewest_strokes(griddle.after(next), order.plates, 2)
+    :play(next) => expect fewest_strokes(griddle.after(next), order.plates, limit - 1)
         .map(count => count + 1)
       == (shortest else 0)
     :go_back(count) => expect shortest is none and count == 1
