@@ -1,6 +1,6 @@
 import test_tabs { BrowserTab, css }
 import ./orders { menu }
-import ./player { chop, hold, open_stall, point, said }
+import ./player { chop, hold, open_stall, point, said, said_after_thought }
 
 with test_tabs
 
@@ -112,4 +112,16 @@ test "a click plays its own stroke, and not the one that the keys had aimed" {
   tab.press("b")
   chop(tab, "A")
   expect tab.texts(css(".beat")) == ["A"]
+}
+
+test "H and then Enter, five times, finishes House special in par" {
+  set_time_limit(120s)
+  tab = open_stall("/?order=special&strokes=s32")
+  for _ in 0..5 {
+    tab.press("h")
+    expect said_after_thought(tab).starts_with("Try this")
+    tab.press("enter")
+  }
+
+  expect said(tab) == "Served in 6 strokes, like the head cook!"
 }
