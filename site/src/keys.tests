@@ -1,6 +1,6 @@
-import test_tabs { BrowserTab, css }
+import test_tabs { BrowserTab, css, wait }
 import ./orders { menu }
-import ./player { chop, hold, open_stall, point, said, said_after_thought }
+import ./player { chop, hold, open_stall, point, said, said_after_thought, thinking, untouched }
 
 with test_tabs
 
@@ -124,4 +124,65 @@ test "H and then Enter, five times, finishes House special in par" {
   }
 
   expect said(tab) == "Served in 6 strokes, like the head cook!"
+}
+
+type Poise = hint_by_key | hint_by_button | hint_then_key | hint_then_mouse | key_then_hint
+
+// Has the blades hover over a stroke on the first order, and returns that stroke's description.
+fn poise_blades(tab: BrowserTab, poise: Poise) -> Str {
+  if poise == :key_then_hint { tab.press("b") }
+  if poise == :hint_by_button { tab.click("Hint") } else { tab.press("h") }
+  match poise {
+    :hint_then_key => tab.press("b")
+    :hint_then_mouse => point(tab, "B")
+    else => return "Chop column C"
+  }
+
+  "Chop column B"
+}
+
+test "Enter plays the stroke that the blades hover over, and Escape leaves none to play" {
+  set_time_limit(120s)
+  poise = Poise.all[each(0..Poise.all.size)]
+  tab = open_stall()
+  hovering = poise_blades(tab, poise)
+  expect said(tab).contains(hovering)
+  tab.press("enter")
+  expect tab.count(css(".beat")) == 1 and tab.name_of(css(".beat")) == hovering
+
+  tab.press("z")
+  _ = poise_blades(tab, poise)
+  tab.press("escape")
+  expect said(tab) == untouched
+  tab.press("enter")
+  expect tab.count(css(".beat")) == 0
+}
+
+test "Escape puts away a hint to undo, or one that's still being thought of" {
+  tab = open_stall("/?order=plain&strokes=xA-xA-xA-xA-xA")
+  tab.press("h")
+  expect said(tab) == thinking
+  if each(false, true) {
+    expect said_after_thought(tab).starts_with("No quick finish")
+  }
+
+  tab.press("escape")
+  wait(1s)
+  expect said(tab) == "Aiyo! Burned roti can't be served. Undo, or start over."
+}
+
+test "a hint to undo leaves Enter for the button that has the focus" {
+  tab = open_stall("/?order=plain&strokes=xA-xA-xA-xA-xA")
+  tab.press("h")
+  expect said_after_thought(tab).starts_with("No quick finish")
+  tab.press_in("Undo", "enter")
+  expect tab.count(css(".beat")) == 4
+}
+
+test "a drag that comes to nothing doesn't play the hinted stroke" {
+  tab = open_stall()
+  tab.press("h")
+  hold(tab, "C3", "C3")
+  tab.pointer_up()
+  expect said(tab) == "Try this: Chop column C." and tab.count(css(".beat")) == 0
 }
