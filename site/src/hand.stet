@@ -22,6 +22,8 @@ pub live aim: Stroke? = if kitchen.is_served { none } else { @keyed else @pointe
 // The blades hover over a hinted stroke while the player isn't aiming one.
 pub live poised: Stroke? = if @aim is none and @hint is some(:play(stroke)) { stroke } else { @aim }
 
+pub live can_put_down = @aim is not none or @hint is not none or @is_awaiting_hint
+
 pub fn ask_for_hint() {
   if kitchen.is_served { return }
   let_go()
@@ -37,11 +39,6 @@ action think() {
 
   // A page that has gone offline may not get a worker, and then a short stall beats no hint.
   @hint = answer else hints.for_game(order, played)
-}
-
-fn put_hint_away() {
-  think.stop()
-  @hint = none
 }
 
 // Aiming at the same line again opens the blades a step, and after the widest sweep closes them.
@@ -73,7 +70,7 @@ pub fn follow(event: PointerEvent) {
 pub fn release(event: PointerEvent) {
   if @grip?.pointer != event.id { return }
   follow(event)
-  strike()
+  strike(@aim)
 }
 
 pub fn interrupt(event: PointerEvent) {
@@ -86,14 +83,23 @@ pub fn leave() {
   if @grip is none { @pointed = none }
 }
 
-pub fn let_go() {
+fn let_go() {
   @grip = none
   @pointed = none
   @keyed = none
 }
 
-pub fn strike() {
-  if @aim is some(stroke) { kitchen.strike(stroke) }
+// Drops the aim and the hint, even one that's still to come.
+pub fn put_down() {
+  let_go()
+  think.stop()
+  @hint = none
+}
+
+pub fn strike_poised() { strike(@poised) }
+
+fn strike(chosen: Stroke?) {
+  if chosen is some(stroke) { kitchen.strike(stroke) }
   let_go()
 }
 
@@ -101,6 +107,5 @@ pub fn strike() {
 task drop_stale_aim {
   restart on kitchen.order_index, kitchen.played
 
-  let_go()
-  put_hint_away()
+  put_down()
 }

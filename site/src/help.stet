@@ -24,7 +24,8 @@ pub view Help() {
       <div class="rules">
         <Rules/>
         <Rule title="Keys">
-          "Press A–E or 1–5 to aim a chop. Press it again to open the blades for a sweep onto that line, and again to open them wider."
+          "Press A–E or 1–5 to aim a chop. Press it again to open the blades for a sweep onto that line, and again to open them wider. "
+          "Enter also plays a hinted stroke, and Escape puts the hint away."
         </Rule>
         <shortcuts.Sheet commands={keys.listed}/>
       </div>

@@ -12,35 +12,30 @@ const aiming: List<Command<Wish>> = lines.map(line => Command {
   keys: line.mark().lower_ascii(),
 })
 
-const while_aimed: List<Command<Wish>> = [
+// The help explains the ten aiming keys in a sentence, and lists the rest.
+pub const listed: List<Command<Wish>> = [
   Command { id: Wish.strike, label: "Play the stroke", keys: "enter" },
   Command { id: Wish.cancel, label: "Put the blades down", keys: "escape" },
-]
-
-const at_any_time: List<Command<Wish>> = [
   Command { id: Wish.undo, label: "Undo", keys: "z" },
   Command { id: Wish.start_over, label: "Start over", keys: "r" },
   Command { id: Wish.hint, label: "Hint", keys: "h" },
 ]
 
-// The help explains the ten aiming keys in a sentence, and lists the rest.
-pub const listed: List<Command<Wish>> = while_aimed + at_any_time
-
 var listener = shortcuts.Listener()
 
-// Unless a stroke is aimed, Enter is left for the button that has the focus.
-live commands = if hand.aim is none {
-  aiming + at_any_time
-} else {
-  aiming + at_any_time + while_aimed
-}
+// Unless the blades hover over a stroke, Enter is left for the button that has the focus.
+live commands = aiming + listed.filter(command => match command.id {
+  :strike => hand.poised is not none
+  :cancel => hand.can_put_down
+  else => true
+})
 
 pub fn press(event: KeyEvent) {
   wish = @listener.press(event, @commands) else return
   match wish {
     :aim(line) => hand.aim_at(line)
-    :strike => hand.strike()
-    :cancel => hand.let_go()
+    :strike => hand.strike_poised()
+    :cancel => hand.put_down()
     :undo => kitchen.take_back()
     :start_over => kitchen.start_over()
     :hint => hand.ask_for_hint()
