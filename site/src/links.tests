@@ -85,3 +85,30 @@ test "Back and Forward go through each game as it was left, however it was left"
     expect (game_shown(tab), tab.address()) == game
   }
 }
+
+fn notices(tab: BrowserTab) -> List<Text> { tab.texts(css("[data-kind]")) }
+
+test "a served link opens as it was sent, whatever was left on its end" {
+  tab = open_stall("/?order=egg&strokes=sC2-xC{each(".", ").", "-zz")}")
+  expect game_shown(tab) == "Egg kottu C C" and said(tab).starts_with("Served in 2 strokes")
+  expect notices(tab).is_empty() and tab.stored(:local, "scores") is none
+}
+
+test "a damaged link keeps the strokes before the damage, and says how many" {
+  tab = open_stall("/?order=carrot&strokes=sB1-sC2-s2")
+  expect game_shown(tab) == "Carrots first B C"
+  expect notices(tab) == ["That link was damaged. 2 strokes were kept."]
+  expect tab.address() == "/?order=carrot&strokes=sB1-sC2"
+  tab.visit("/?order=carrot&strokes=sB1-xF-s21-xC")
+  expect game_shown(tab) == "Carrots first B"
+  expect notices(tab) == ["That link was damaged. 1 stroke was kept."]
+}
+
+const off_the_menu = "That link's order isn't on the menu, so here's another."
+
+test "a link to an order that isn't on the menu says so" {
+  tab = open_stall("/?order=speci&strokes=xC")
+  expect game_shown(tab) == "Plain, for two" and notices(tab) == [off_the_menu]
+  tab.visit("/?order=egg.")
+  expect game_shown(tab) == "Egg kottu" and notices(tab).is_empty()
+}
