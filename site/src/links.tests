@@ -112,3 +112,65 @@ test "a link to an order that isn't on the menu says so" {
   tab.visit("/?order=egg.")
   expect game_shown(tab) == "Egg kottu" and notices(tab).is_empty()
 }
+
+test "wherever a link is damaged, the strokes before that are kept, and any loss is told" {
+  set_time_limit(120s)
+  recipe = ["sB1", "sC2", "s21", "xC"]
+  kept = each(0..=recipe.size)
+  whole = recipe[..kept].join("-")
+  notice = "That link was damaged. {kept.with_noun("stroke was", "strokes were")} kept."
+  tab = open_stall()
+  for (ending, loses_something) in [
+    ("", false),
+    ("-", false),
+    ("%22).%20", false),
+    ("%E2%80%A6%F0%9F%98%8B", false),  // An ellipsis and an emoji.
+    ("-s", true),
+    ("-s2.", true),
+    ("--xA", true),
+    ("-xa-xA", true),
+    ("-xA.-xA", true),
+    ("-%E0%B6%9A", true),  // A Sinhala letter.
+  ] {
+    tab.visit("/?order=carrot&strokes={whole}{ending}")
+    is_told = loses_something and kept < recipe.size
+    expect (ending, tab.count(css(".beat"))) == (ending, kept)
+    expect (ending, notices(tab).join("")) == (ending, if is_told { notice } else { "" })
+    expect tab.address() == "/?order=carrot&strokes={whole}"
+  }
+}
+
+test "an order's name is read without its ending, and only a name that's unknown gets a notice" {
+  set_time_limit(120s)
+  tab = open_stall()
+  chop(tab, "C")
+  for (address, game, notice) in [
+    ("/?order=carrot).&strokes=sB1", "carrot&strokes=sB1", ""),
+    ("/?strokes=sB1&order=carrot%E3%80%82", "carrot&strokes=sB1", ""),
+    ("/?order=carrots&strokes=sB1", "egg&strokes=", off_the_menu),
+    ("/?order=.carrot&strokes=sB1-zz", "egg&strokes=", off_the_menu),
+    ("/?order=carrot%C3%A9", "egg&strokes=", off_the_menu),
+    ("/?order=.", "egg&strokes=", ""),
+    ("/?strokes=sB1", "egg&strokes=", ""),
+    ("/", "egg&strokes=", ""),
+  ] {
+    tab.visit(address)
+    expect (address, tab.address(), notices(tab).join("")) == (address, "/?order={game}", notice)
+  }
+}
+
+test "a link's notice waits to be read, and isn't given again" {
+  set_time_limit(120s)
+  tab = open_stall("/?order=carrot&strokes=sB1-sC2-s2")
+  tab.hide()
+  wait(1m)
+  tab.show()
+  expect notices(tab).size == 1
+  tab.click("Dismiss")
+  tab.click("Menu")
+  tab.click(css(".dish:last-child"))
+  tab.back()
+  expect game_shown(tab) == "Carrots first B C" and notices(tab).is_empty()
+  tab.reload()
+  expect game_shown(tab) == "Carrots first B C" and notices(tab).is_empty()
+}
