@@ -12,8 +12,8 @@ import ./swing { Swing }
 live saved = storage.slot("scores", Scores {})
 pub live best = @saved.value
 
-pub var order_index = links.order_index() else @best.first_unserved() else 0
-pub var played: List<Stroke> = links.played()
+pub var order_index = links.opened.order_index else @best.first_unserved() else 0
+pub var played: List<Stroke> = links.opened.played
 var history = history_of(@played)
 
 pub live order = menu[@order_index]

@@ -3,15 +3,28 @@ import browser
 import router
 import widgets/toasts
 import ./kitchen
+import ./link_reading { Link }
 import ./notation
-import ./orders { menu }
-import ./strokes { Stroke }
 
-pub fn order_index() -> Int? { menu.find_where(order => router.query("order") == order.id) }
+// The link that the page was opened with, before the address is made to hold the game.
+pub var opened = read_address()
 
-pub fn played() -> List<Stroke> {
-  index = order_index() else return []
-  menu[index].until_served(notation.read_strokes(router.query("strokes") else "") else [])
+fn order_name() -> Text { router.query("order") else "" }
+
+fn read_address() -> Link {
+  link_reading.read_link(order_name(), router.query("strokes") else "")
+}
+
+// The notice stays until it's dismissed, since a link is often opened in a tab that's read later.
+task tell_of_damage {
+  damage = @opened.damage else return
+  kept = @opened.played.size.with_noun("stroke was", "strokes were")
+  notice = match damage {
+    :unknown_order => "That link's order isn't on the menu, so here's another."
+    :unreadable_stroke => "That link was damaged. {kept} kept."
+  }
+
+  toasts.show(notice, kind: :warning, duration: 0s)
 }
 
 // Opening another order is a step in the browser's history, so the game that it leaves isn't lost.
@@ -19,16 +32,17 @@ task follow_game {
   restart on kitchen.order_index, kitchen.played
 
   address: Href = "?order={kitchen.order.id}&strokes={notation.write_strokes(kitchen.played)}"
-  is_another_order = order_index() is some(index) and index != kitchen.order_index
+  is_another_order =
+    link_reading.find_order(order_name()) is some(index) and index != kitchen.order_index
   if is_another_order { router.step(address) } else { router.replace(address) }
 }
 
 task follow_back_and_forward {
   restart on router.url
 
-  if router.arrival == :back_forward and order_index() is some(index) {
-    kitchen.open_game(index, played())
-  }
+  if router.arrival != :back_forward { return }
+  link = read_address()
+  if link.order_index is some(index) { kitchen.open_game(index, link.played) }
 }
 
 pub action share() {

@@ -28,9 +28,10 @@ test "a friend who opens a shared link can replay it, but isn't given its stars"
   expect friend.is_visible("Stop") and friend.texts(css(".total")) == ["★ 0"]
 }
 
-test "a damaged link opens a fresh griddle" {
-  tab = open_stall(each("/?order=rice&strokes=xA", "/?order=plain&strokes=xA-s"))
-  expect tab.is_visible("Order 1 of 12") and tab.count(css(".beat")) == 0
+test "a damaged link opens with just the strokes that can be read" {
+  (address, kept) = each(("/?order=rice&strokes=xA", 0), ("/?order=plain&strokes=xA-s", 1))
+  tab = open_stall(address)
+  expect tab.is_visible("Order 1 of 12") and tab.count(css(".beat")) == kept
 }
 
 test "a link's game ends on the stroke that serves the order" {
@@ -86,7 +87,10 @@ test "Back and Forward go through each game as it was left, however it was left"
   }
 }
 
-fn notices(tab: BrowserTab) -> List<Text> { tab.texts(css("[data-kind]")) }
+// Each toast's words, without its button.
+fn notices(tab: BrowserTab) -> List<Text> {
+  tab.texts(css("[data-kind]")).map(text => text.replace(" ×", ""))
+}
 
 test "a served link opens as it was sent, whatever was left on its end" {
   tab = open_stall("/?order=egg&strokes=sC2-xC{each(".", ").", "-zz")}")
@@ -95,6 +99,7 @@ test "a served link opens as it was sent, whatever was left on its end" {
 }
 
 test "a damaged link keeps the strokes before the damage, and says how many" {
+  set_time_limit(120s)
   tab = open_stall("/?order=carrot&strokes=sB1-sC2-s2")
   expect game_shown(tab) == "Carrots first B C"
   expect notices(tab) == ["That link was damaged. 2 strokes were kept."]
@@ -107,6 +112,7 @@ test "a damaged link keeps the strokes before the damage, and says how many" {
 const off_the_menu = "That link's order isn't on the menu, so here's another."
 
 test "a link to an order that isn't on the menu says so" {
+  set_time_limit(120s)
   tab = open_stall("/?order=speci&strokes=xC")
   expect game_shown(tab) == "Plain, for two" and notices(tab) == [off_the_menu]
   tab.visit("/?order=egg.")

@@ -22,9 +22,16 @@ pub fn read_pieces(text: Str) -> List<Piece>? {
 // Reads strokes, such as "xC-s32". There "xC" chops column C, and "s32" sweeps onto row 3 from two
 // rows away.
 pub fn read_strokes(text: Str) -> List<Stroke>? {
+  words = text.split('-').list()
+  found = read_until_unknown(words)
+  if found.size == words.size { found } else { none }
+}
+
+// Reads a stroke from each word, and stops at the first that isn't one.
+pub fn read_until_unknown(words: [Str]) -> List<Stroke> {
   var found = List<Stroke>()
-  for word in text.split('-') {
-    found.push(try strokes.all.first_where(stroke => write_stroke(stroke) == word))
+  for word in words {
+    found.push(strokes.all.first_where(stroke => write_stroke(stroke) == word) else break)
   }
 
   found
@@ -32,7 +39,7 @@ pub fn read_strokes(text: Str) -> List<Stroke>? {
 
 pub fn write_strokes(played: [Stroke]) -> Text { played.map(write_stroke).join("-") }
 
-fn write_stroke(stroke: Stroke) -> Text {
+pub fn write_stroke(stroke: Stroke) -> Text {
   match stroke {
     :chop(line) => "x{line.mark()}"
     :sweep(line, reach) => "s{line.mark()}{reach}"
