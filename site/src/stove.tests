@@ -1,4 +1,4 @@
-import test_tabs { css }
+import test_tabs { BoundingBox, BrowserTab, css, wait }
 import ./player { open_stall }
 
 with test_tabs
@@ -16,4 +16,27 @@ test "two clicks on the spot where Undo is take off two strokes" {
 
   // Start over would have left a step to undo.
   expect tab.is_disabled("Undo")
+}
+
+fn places(tab: BrowserTab) -> List<BoundingBox> {
+  ["Undo", "Start over"].map(name => tab.bounding_box(name))
+}
+
+test "Undo and Start over stay put however an order is served or unserved, on any screen" {
+  set_time_limit(120s)
+  (width, height) = each((1280, 800), (1280, 600), (720, 500), (390, 844), (320, 640))
+  game = each("plain&strokes=xC", "special&strokes=sB1-s32-xC-x3-sC2-xC")
+  tab = open_stall("/?order={game}")
+  tab.resize(width, height)
+  for scroll in [0.0, 2000.0] {
+    tab.scroll_by(css("#griddle"), 0.0, scroll)
+    wait(250ms)
+    first = places(tab)
+    for (key, is_served) in [
+      ("z", false), ("h", false), ("enter", true), ("r", false), ("z", true),
+    ] {
+      tab.press(key)
+      expect (scroll, key, tab.is_visible("Share"), places(tab)) == (scroll, key, is_served, first)
+    }
+  }
 }
