@@ -15,8 +15,10 @@
   --board: clamp(22rem, min(100dvh - 13rem, 100vw - 41rem), 52rem);
 }
 
+/* The buttons would move if the scrollbar came and went, or the page scrolled to follow a heap. */
+html { overflow-y: scroll; overflow-anchor: none; scrollbar-color: #54483d #150f0d }
+
 .stall {
-  min-height: 100dvh;
   background: radial-gradient(ellipse at 50% 40%, #3a2114, #150f0d 75%);
   color: var(--cream);
 }
@@ -80,6 +82,9 @@ dialog { width: min(46rem, 100vw - 1.5rem); max-width: none; background: #211813
 @media (width < 44rem) {
   :root { --board: 100vw }
   h1 { font-size: 1.05rem; line-height: 1.15 }
+
+  /* The title always takes two lines, or a tenth star could wrap it and move the buttons. */
+  h1 span { display: block }
 
   .stall > header,
   .stall > main { padding: 0.35rem 0.6rem }

@@ -1,3 +1,4 @@
+import browser
 import icons { Icon }
 import widgets/toasts
 import widgets/tooltips
@@ -20,8 +21,22 @@ claim never uses Loudspeaker except [sound.play]
 // Every preview goes through the function that claims which griddle and stroke it shows.
 claim never uses steel.paint_landings except [scene.paint_cooking]
 
+// How far down the page the window reaches. The page never gets shorter than this, since the
+// browser would then scroll it, and the buttons would move under the pointer.
+var reach = 0.0
+
+task follow_scroll {
+  loop {
+    await Window.wait_for(["scroll", "resize"])
+
+    // A phone can be pulled past the page's end, which mustn't make the page longer.
+    height = F64(document.document_element.scroll_height)
+    @reach = min(window.scroll_y + F64(window.inner_height), height)
+  }
+}
+
 view Page() {
-  <div class="stall dark" on.keydown={keys.press(event)}>
+  <div class="stall dark" style.min-height="max(100dvh, {@reach}px)" on.keydown={keys.press(event)}>
     <header>
       <h1>"Two Scrapers, " <span>"One Griddle"</span></h1>
       <div class="tools">

@@ -1,2 +1,8 @@
-.advice { display: grid; place-items: center; min-height: 1.6rem; margin: 0; text-align: center; font-size: 1rem }
-.controls { display: flex; flex-wrap: wrap; justify-content: center; gap: 0.4rem }
+/* Undo and Start over stay put, however long the advice is and whichever buttons follow them. */
+.advice { display: grid; place-content: center; height: 1.6rem; margin: 0; text-align: center; font-size: 1rem; line-height: 1.2 }
+.controls { display: flex; flex-wrap: wrap; justify-content: end; gap: 0.4rem }
+.start-over { margin-inline-end: auto }
+
+@media (width < 66rem) {
+  .advice { height: 2.6rem }
+}

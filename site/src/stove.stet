@@ -37,7 +37,7 @@ view Controls() {
     <button disabled={not kitchen.can_undo} on.click={kitchen.take_back()}>
       <Icon name={icons.undo_2}/>"Undo"
     </button>
-    <button disabled={kitchen.played.is_empty()} on.click={kitchen.start_over()}>
+    <button class="start-over" disabled={kitchen.played.is_empty()} on.click={kitchen.start_over()}>
       <Icon name={icons.rotate_ccw}/>"Start over"
     </button>
     if kitchen.is_served {

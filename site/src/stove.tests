@@ -40,3 +40,21 @@ test "Undo and Start over stay put however an order is served or unserved, on an
     }
   }
 }
+
+// The widths are closer together than a digit is wide.
+fn places_on_phones(tab: BrowserTab) -> List<List<BoundingBox>> {
+  List.filled_by(20, i => {
+    tab.resize(360 + 6 * i, 844)
+    places(tab)
+  })
+}
+
+test "they stay put when serving adds a digit to the stars in the header" {
+  set_time_limit(120s)
+  tab = open_stall()
+  tab.store(:local, "scores", `{"fewest":{"egg":2,"low":3,"carrot":4}}`)
+  expect tab.texts(css(".total")) == ["★ 9"]
+  first = places_on_phones(tab)
+  for key in ["c", "enter"] { tab.press(key) }
+  expect tab.texts(css(".total")) == ["★ 12"] and places_on_phones(tab) == first
+}
