@@ -5,6 +5,7 @@ import widgets/tooltips
 import ./heap_list { HeapList }
 import ./help { Help }
 import ./keys
+import ./links { BrowserCopier, Copier }
 import ./menu_card { MenuCard }
 import ./paint/scene
 import ./paint/steel
@@ -14,6 +15,7 @@ import ./ticket { Ticket }
 import ./web_audio { WebAudio }
 
 with Loudspeaker = WebAudio {}
+with Copier = BrowserCopier {}
 
 // Nothing gets round the switch to the loudspeaker.
 claim never uses Loudspeaker except [sound.play]

@@ -45,10 +45,31 @@ task follow_back_and_forward {
   if link.order_index is some(index) { kitchen.open_game(index, link.played) }
 }
 
+// This is a port so that a test can refuse in the clipboard's place.
+pub port Copier {
+  write(text: Str) within forever -> copied | refused
+}
+
+pub data BrowserCopier {}
+
+pub BrowserCopier is Copier {
+  fn write(self, text: Str) -> Copier.write {
+    claim (result == :copied) == (last Clipboard.write returned true)
+
+    if await Clipboard.write(text) { :copied } else { :refused }
+  }
+}
+
 pub action share() {
   skip if running
 
-  if await Clipboard.write(window.location.href) {
+  // It says that the link was copied, and looks like a success, just when it was.
+  claim before toasts.show(text, kind, _) {
+    text.starts_with("Link copied") == (last Copier.write returned :copied)
+      and (kind == :success) == (last Copier.write returned :copied)
+  }
+
+  if await Copier.write(window.location.href) is :copied {
     toasts.show("Link copied. Whoever opens it can replay your kottu.", kind: :success)
   } else {
     toasts.show("The link couldn't be copied. It's in the address bar too.", kind: :warning)

@@ -20,6 +20,7 @@ test "a friend who opens a shared link can replay it, but isn't given its stars"
   chop(tab, "C")
   tab.click("Share")
   expect tab.copied()?.ends_with("/?order=plain&strokes=xA-xC") == true
+  expect notices(tab) == ["Link copied. Whoever opens it can replay your kottu."]
 
   friend = open_stall(tab.address(), browser: "friend")
   wait(2500ms)
@@ -179,4 +180,16 @@ test "a link's notice waits to be read, and isn't given again" {
   expect game_shown(tab) == "Carrots first B C" and notices(tab).is_empty()
   tab.reload()
   expect game_shown(tab) == "Carrots first B C" and notices(tab).is_empty()
+}
+
+type RefusingCopier {}
+
+RefusingCopier is Copier {
+  fn write(self, _text: Str) -> Copier.write { :refused }
+}
+
+test "Share says so when the clipboard refuses the link" with Copier = RefusingCopier {} {
+  tab = open_stall("/?order=plain&strokes=xC")
+  tab.click("Share")
+  expect notices(tab) == ["The link couldn't be copied. It's in the address bar too."]
 }
