@@ -29,6 +29,13 @@ test "a friend who opens a shared link can replay it, but isn't given its stars"
   expect friend.is_visible("Stop") and friend.texts(css(".total")) == ["★ 0"]
 }
 
+test "playing the serving stroke earns the stars, even in a borrowed game and by a hint" {
+  tab = open_stall("/?order=egg&strokes=sC2-xC")
+  expect tab.texts(css(".total")) == ["★ 0"]
+  for key in ["z", "h", "enter"] { tab.press(key) }
+  expect tab.texts(css(".total")) == ["★ 3"]
+}
+
 test "a damaged link opens with just the strokes that can be read" {
   (address, kept) = each(("/?order=rice&strokes=xA", 0), ("/?order=plain&strokes=xA-s", 1))
   tab = open_stall(address)
