@@ -51,7 +51,11 @@ view Checks() {
       met="{@plates} heaps"
       unmet="{@heap_count.with_noun("heap", "heaps")}, needs {@plates}"
     />
-    <Check is_met={servings.heaps_match(@all)} met="Same mixture" unmet="Mixtures differ"/>
+    <Check
+      is_met={@heap_count >= 2 and servings.heaps_match(@all)}
+      met="Same mixture"
+      unmet={if @heap_count >= 2 { "Mixtures differ" } else { "Nothing to compare" }}
+    />
     <Check is_met={@raw == 0} met="Nothing raw" unmet="{@raw.with_noun("piece", "pieces")} raw"/>
     <Check
       is_met={@burned == 0}

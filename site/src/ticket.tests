@@ -19,4 +19,18 @@ test "the ticket lists each plate's share, and ticks off what's done" with test_
   expect tab.is_visible("2 pieces raw") and tab.is_visible("4 pieces burned")
 }
 
+test "the ticket ticks the mixture only for two or more heaps that match" with test_tabs {
+  (game, line, is_ticked) = each(
+    ("plain", "Nothing to compare", false),
+    ("plain&strokes=xC", "Same mixture", true),
+    ("plain&strokes=s12-xC-x1", "Same mixture", true),
+    ("egg", "Mixtures differ", false),
+    ("egg&strokes=sC2", "Nothing to compare", false),
+  )
+
+  tab = open_stall("/?order={game}")
+  expect tab.texts(css(".checks li"))[1] == line
+  expect tab.texts(css(".checks .met")).has(line) == is_ticked
+}
+
 expect cooking_time(:chili) == "1 step"
