@@ -74,3 +74,19 @@ test "an egg's yolk changes color once it's cooked, and again once it's burned" 
   wait(500ms)
   expect hex(color_of(tab, "B5")) == yolk
 }
+
+// Burned food is a dark brown and carrot is orange. The iron under them is red, a tag is black,
+// green, pink or white, and smoke is a lighter gray.
+fn is_burned_food_or_carrot(color: TestColor) -> Bool {
+  is_burned = 10 <= color.r <= 90 and color.r >= color.g >= color.b and color.r - color.b <= 30
+  is_burned and color.b < 55 or color.r > 150 and 65 < color.g < 190 and color.b < 70
+}
+
+test "most of what shows of a big heap is food" {
+  set_time_limit(120s)
+  tab = open_stall("/?order=special&strokes=s32-sC2-xC-x3-xB-xD-x2-x4-sC2-s32")
+  wait(500ms)
+  grid = List.filled_by(169, i => (i % 13 * 8 - 48, i / 13 * 8 - 48))
+  heap = grid.filter(((x, y)) => x * x + y * y <= 50 * 50).map(((x, y)) => (364 + x, 364 + y))
+  expect colors_at(tab, heap).count(is_burned_food_or_carrot) * 3 > heap.size * 2
+}

@@ -51,8 +51,24 @@ pub fn scatter(seed: Int) -> F64 {
   wave - wave.floor()
 }
 
-// A piece as it's drawn. `outward` points away from the middle of its heap.
-pub data Pose { piece: Piece, at: Point, radius: F64, angle: F64, outward: F64 = 0.0 }
+// The most pieces that lie in a ring. A heap of more is a big one.
+const ring_size = 6
+
+// A piece as it's drawn. `outward` points away from the middle of its heap. `tag_scale` is 0 for a
+// piece that has no tag, and `steam` is 1 for one that steams in full.
+pub data Pose {
+  piece: Piece,
+  at: Point,
+  radius: F64,
+  angle: F64,
+  outward: F64 = 0.0,
+  tag_scale: F64 = 1.0,
+  steam: F64 = 1.0,
+}
+
+pub fn Pose.tag_radius(self) -> F64 { min(13.0, 5.0 + @radius * 0.25) * @tag_scale }
+
+pub fn Pose.tag_center(self) -> Point { @at.stepped(@outward, @radius * 0.75) }
 
 pub fn Pose.toward(self, other: Pose, share: F64) -> Pose {
   Pose {
@@ -61,6 +77,8 @@ pub fn Pose.toward(self, other: Pose, share: F64) -> Pose {
     radius: blend(@radius, other.radius, share),
     angle: blend(@angle, other.angle, share),
     outward: blend(@outward, other.outward, share),
+    tag_scale: blend(@tag_scale, other.tag_scale, share),
+    steam: blend(@steam, other.steam, share),
   }
 }
 
@@ -71,7 +89,12 @@ pub fn arrange(all: [Piece]) -> List<Pose> {
   List.filled_by(all.size, i => {
     piece = all[i]
     rank = all[..i].count(other => other.square == piece.square)
-    pose_in_heap(piece, rank, all.count(other => other.square == piece.square))
+    heap = all.filter(other => other.square == piece.square)
+    if heap.size <= ring_size {
+      pose_in_heap(piece, rank, heap.size)
+    } else {
+      pose_in_big_heap(piece, rank, heap)
+    }
   })
 }
 
@@ -88,13 +111,27 @@ fn pose_in_heap(piece: Piece, rank: Int, crowd: Int) -> Pose {
   }
 }
 
+// A tag and a plume on every piece would hide the food. So of the pieces that are alike, only the
+// last has a tag, and it lies outermost. However many tags that leaves, they take the room of five.
+fn pose_in_big_heap(piece: Piece, rank: Int, heap: [Piece]) -> Pose {
+  has_tag = List.filled_by(heap.size, i => not heap[i + 1..].has(heap[i]))
+  tag_count = has_tag.count(it => it)
+  peers_before = has_tag[..rank].count(it => it == has_tag[rank])
+  place = if has_tag[rank] { heap.size - tag_count + peers_before } else { peers_before }
+  Pose {
+    ..pose_in_heap(piece, place, heap.size),
+    tag_scale: if has_tag[rank] { min(1.0, (5.0 / F64(tag_count)).sqrt()) } else { 0.0 },
+    steam: 2.0 / F64(heap.size),
+  }
+}
+
 // Gives an angle and a distance from the heap's middle. A few pieces make a ring, and more make a
 // sunflower's spiral, so that none is hidden.
 fn place_in_heap(rank: Int, crowd: Int) -> (F64, F64) {
   golden_turns = 0.381966 * F64(rank)
   match crowd {
     1 => (1.0, 0.0)
-    2..=6 => (0.8 + tau * F64(rank) / F64(crowd), 17.0 + 2.5 * F64(crowd))
+    _ if crowd <= ring_size => (0.8 + tau * F64(rank) / F64(crowd), 17.0 + 2.5 * F64(crowd))
     else =>
       (tau * (golden_turns - golden_turns.floor()), 42.0 * ((F64(rank) + 0.5) / F64(crowd)).sqrt())
   }

@@ -28,7 +28,7 @@ pub fn paint_steam(pen: Pen, sources: [Pose], seconds: F64) {
         pen,
         at,
         radius,
-        "rgb({tint} / {strength * 4.0 * age * (1.0 - age)})",
+        "rgb({tint} / {strength * pose.steam * 4.0 * age * (1.0 - age)})",
         "rgb({tint} / 0)",
       )
     }

@@ -159,8 +159,7 @@ pub fn paint_tag(pen: Pen, pose: Pose) {
   claim brush.label.calls.size == 1
 
   (face, ink) = tag_colors(pose.piece)
-  radius = min(13.0, 5.0 + pose.radius * 0.25)
-  at = pose.at.stepped(pose.outward, pose.radius * 0.75)
+  (at, radius) = (pose.tag_center(), pose.tag_radius())
   brush.disc(pen, at, radius, face)
   brush.outline(pen, 1.5, ink)
   brush.label(pen, "{pose.piece.bites}", at, radius * 1.4, ink)

@@ -58,5 +58,5 @@ fn paint_cooking(pen: Pen, scene: Scene) {
     poses.filter(pose => scene.griddle.flame.heats(pose.piece.square)),
     scene.seconds,
   )
-  for pose in poses { morsels.paint_tag(pen, pose) }
+  for pose in poses.filter(pose => pose.tag_scale > 0.0) { morsels.paint_tag(pen, pose) }
 }
