@@ -1,4 +1,4 @@
-// Sets the daily orders. It printed site/src/book.txt, which took about an hour of one core.
+// Sets the daily orders. It printed site/src/book.txt, which took half an hour on four cores.
 //
 // No piece affects another, so it draws the recipe first and then looks for pieces that the recipe
 // would serve. It keeps the order if no shorter game serves it.
@@ -14,6 +14,11 @@ import /site/src/servings { can_serve }
 import /site/src/strokes { Stroke }
 
 const seed = 2027
+
+// Nothing here keeps the weeks varied, so daily.tests checks that. These weeks failed, and are set
+// from the next seed: the first was in a month with no low flame, and the second had a repeat.
+const retaken_weeks = [52, 151]
+
 const sizes: List<Bites> = [1, 2, 4, 8]
 
 // No order is larger than the house special.
@@ -36,7 +41,7 @@ fn main() -> u8 {
 
 // Every week has each number of plates, and Monday's short order has four at most.
 fn set_week(week: Int) -> List<Text> {
-  var dice = random.stream(seed, week)
+  var dice = random.stream(if retaken_weeks.has(week) { seed + 1 } else { seed }, week)
   var tables: List<Int> = [2, 3, 4, 5, 6, 2 + dice.below(3)]
   dice.shuffle(edit tables)
   var lines = List<Text>()

@@ -1,5 +1,6 @@
 import random
-import ./helpers { moves }
+import ./daily
+import ./helpers { dated, moves }
 import ./notation { write_strokes }
 import ./orders { menu }
 import ./par { Course, fewest_strokes }
@@ -88,15 +89,12 @@ fn expect_right_hint(order: Order, course: Course, played: [Stroke]) {
   }
 }
 
-test "every griddle that can make par is hinted toward it, and so are games that stray from one" {
-  set_time_limit(240s)
-  index = each(0..menu.size)
-  order = menu[index]
+fn expect_right_hints(order: Order, seed: Int) {
   course = Course(order)
   expect course.has([])
   for played in course.games { expect_right_hint(order, course, played) }
 
-  var dice = random.new(u64(index))
+  var dice = random.new(u64(seed))
   for _ in 0..20 {
     var played = copy course.games[dice.below(course.games.size)]
     for _ in 0..=dice.below(3) { played.push(strokes.all[dice.below(strokes.all.size)]) }
@@ -104,4 +102,16 @@ test "every griddle that can make par is hinted toward it, and so are games that
       expect_right_hint(order, course, played)
     }
   }
+}
+
+test "every griddle that can make par is hinted toward it, and so are games that stray from one" {
+  set_time_limit(240s)
+  index = each(0..menu.size)
+  expect_right_hints(menu[index], index)
+}
+
+test "a week of daily orders is hinted in the same way" {
+  set_time_limit(240s)
+  day = each(1..=7)
+  expect_right_hints(daily.order_on(dated("2027-03-0{day}")), day)
 }

@@ -62,11 +62,11 @@ pub fn Order.stars_for(self, stroke_count: Int) -> Int {
   if stroke_count <= @par() { 3 } else if stroke_count <= @par() + 2 { 2 } else { 1 }
 }
 
-fn lay(flame: Flame, layout: Str) -> Griddle {
+pub fn lay(flame: Flame, layout: Str) -> Griddle {
   Griddle(flame, notation.read_pieces(layout) else panic("an order's pieces are misspelled"))
 }
 
-fn steps(text: Str) -> List<Stroke> {
+pub fn steps(text: Str) -> List<Stroke> {
   notation.read_strokes(text) else panic("an order's recipe is misspelled")
 }
 
