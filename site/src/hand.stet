@@ -105,7 +105,7 @@ fn strike(chosen: Stroke?) {
 
 // A drag or a hint for one griddle mustn't land on another, as it would after an undo.
 task drop_stale_aim {
-  restart on kitchen.order_index, kitchen.played
+  restart on kitchen.choice, kitchen.played
 
   put_down()
 }

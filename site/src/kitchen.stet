@@ -1,29 +1,36 @@
 // The game in progress. It's only an order and a list of strokes, and all else follows from those.
 import storage
 import extra/undo
+import ./choices { Choice }
+import ./days { Day }
 import ./links
-import ./orders { menu }
 import ./scores { Scores }
 import ./servings
 import ./stage
 import ./strokes { Stroke }
 import ./swing { Swing }
+import ./wall_clock
 
 live saved = storage.slot("scores", Scores {})
 pub live best = @saved.value
 
-pub var order_index = links.opened.order_index else @best.first_unserved() else 0
+pub var choice: Choice = links.opened.choice else first_choice()
 pub var played: List<Stroke> = links.opened.played
 var history = history_of(@played)
 
-pub live order = menu[@order_index]
+pub live order = @choice.order()
 pub live griddle = @order.start.after_all(@played)
 pub live is_served = servings.can_serve(@griddle.pieces, @order.plates)
 pub live can_undo = @history.can_undo()
-pub live has_next_order = @order_index + 1 < menu.size
 
 // However the game was reached, it goes no further than the stroke that serves the order.
 tested claim @order.until_served(@played) == @played
+
+// What opens when the address doesn't say. A clock that's set before 2027 has no order for today.
+fn first_choice() -> Choice {
+  if @best.first_unserved() is some(index) { return :listed(index) }
+  if Day.of(wall_clock.today()) is some(day) { :daily(day) } else { :listed(0) }
+}
 
 // A game that came from the address can be undone a stroke at a time, like any other.
 fn history_of(game: [Stroke]) -> undo.History<List<Stroke>> {
@@ -53,10 +60,10 @@ pub fn start_over() {
   stage.clear()
 }
 
-pub fn open_order(index: Int) { open_game(index, []) }
+pub fn open_order(chosen: Choice) { open_game(chosen, []) }
 
-pub fn open_game(index: Int, take game: List<Stroke>) {
-  @order_index = index
+pub fn open_game(chosen: Choice, take game: List<Stroke>) {
+  @choice = chosen
   @history = history_of(game)
   @played = game
   stage.clear()

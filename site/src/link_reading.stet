@@ -1,12 +1,15 @@
 // Reads the game in a link, which may have been cut short or had something left on its end.
+import time { Date }
 import unicode
+import ./choices { Choice }
+import ./days { Day }
 import ./notation { write_stroke }
 import ./orders { Order, menu }
 import ./strokes { Stroke }
 
-pub type Damage = unknown_order | unreadable_stroke
+pub type Damage = unknown_order | not_ready | unreadable_stroke
 
-pub data Link { order_index: Int? = none, played: List<Stroke> = [], damage: Damage? = none }
+pub data Link { choice: Choice? = none, played: List<Stroke> = [], damage: Damage? = none }
 
 // A chat app may take the punctuation that follows a link to be part of it.
 fn without_ending(text: Str) -> Str {
@@ -23,15 +26,39 @@ fn words_of(written: Str) -> List<Str> {
   if text.is_empty() { [] } else { text.split('-').list() }
 }
 
-pub fn find_order(name: Str) -> Int? {
+pub fn find_order(name: Str, today: Date) -> Choice? {
   id = without_ending(name)
-  menu.find_where(order => order.id == id)
+  if menu.find_where(order => order.id == id) is some(index) { return :listed(index) }
+  date = if id == "today" { today } else { try Date.parse(id) }
+  :daily(try Day.of(date))
 }
 
-pub fn read_link(name: Str, written: Str) -> Link {
-  if without_ending(name).is_empty() { return Link {} }
-  index = find_order(name) else return Link { damage: :unknown_order }
-  Link { ..read_game(menu[index], words_of(written)), order_index: index }
+pub fn read_link(name: Str, written: Str, today: Date) -> Link {
+  // A date's order opens if it's no later than tomorrow's, and is otherwise not ready.
+  claim if find_order(name, today) is some(:daily(day)) {
+    if time.days_between(today, day) <= 1 {
+      result.choice == Choice.daily(day)
+    } else {
+      result.choice is none and result.damage == Damage.not_ready
+    }
+  }
+
+  // Strokes that were meant for one order are never played on another.
+  claim if result.choice is none { result.played.is_empty() }
+
+  choice = find_order(name, today) else {
+    return if without_ending(name).is_empty() { Link {} } else { Link { damage: :unknown_order } }
+  }
+
+  if choice is :daily(day) and time.days_between(today, day) > 1 {
+    return Link { damage: :not_ready }
+  }
+
+  read_strokes_for(choice, written)
+}
+
+pub fn read_strokes_for(choice: Choice, written: Str) -> Link {
+  Link { ..read_game(choice.order(), words_of(written)), choice }
 }
 
 fn read_game(order: Order, words: [Str]) -> Link {

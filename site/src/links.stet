@@ -2,18 +2,21 @@
 import browser
 import router
 import widgets/toasts
+import ./choices { Choice }
 import ./kitchen
-import ./link_reading { Link }
+import ./link_reading
 import ./notation
+import ./wall_clock
 
 // The link that the page was opened with, before the address is made to hold the game.
-pub var opened = read_address()
+pub var opened = link_reading.read_link(order_name(), written_strokes(), wall_clock.today())
+
+// The order whose game the address holds, once it holds one.
+var addressed: Choice? = none
 
 fn order_name() -> Text { router.query("order") else "" }
 
-fn read_address() -> Link {
-  link_reading.read_link(order_name(), router.query("strokes") else "")
-}
+fn written_strokes() -> Text { router.query("strokes") else "" }
 
 // The notice stays until it's dismissed, since a link is often opened in a tab that's read later.
 task tell_of_damage {
@@ -21,6 +24,7 @@ task tell_of_damage {
   kept = @opened.played.size.with_noun("stroke was", "strokes were")
   notice = match damage {
     :unknown_order => "That link's order isn't on the menu, so here's another."
+    :not_ready => "That link's order isn't ready yet, so here's another."
     :unreadable_stroke => "That link was damaged. {kept} kept."
   }
 
@@ -29,20 +33,22 @@ task tell_of_damage {
 
 // Opening another order is a step in the browser's history, so the game that it leaves isn't lost.
 task follow_game {
-  restart on kitchen.order_index, kitchen.played
+  restart on kitchen.choice, kitchen.played
 
   address: Href = "?order={kitchen.order.id}&strokes={notation.write_strokes(kitchen.played)}"
-  is_another_order =
-    link_reading.find_order(order_name()) is some(index) and index != kitchen.order_index
+  is_another_order = @addressed is some(choice) and choice != kitchen.choice
+  @addressed = kitchen.choice
   if is_another_order { router.step(address) } else { router.replace(address) }
 }
 
+// A game that has been open once opens again, even if flying west has put its date further off.
 task follow_back_and_forward {
   restart on router.url
 
   if router.arrival != :back_forward { return }
-  link = read_address()
-  if link.order_index is some(index) { kitchen.open_game(index, link.played) }
+  choice = link_reading.find_order(order_name(), wall_clock.today()) else return
+  @addressed = choice
+  kitchen.open_game(choice, link_reading.read_strokes_for(choice, written_strokes()).played)
 }
 
 // This is a port so that a test can refuse in the clipboard's place.

@@ -1,5 +1,5 @@
 import test_tabs { BrowserTab, css, wait }
-import ./player { chop, open_stall, said, sweep }
+import ./player { chop, notices, open_stall, said, sweep }
 
 with test_tabs
 
@@ -93,11 +93,6 @@ test "Back and Forward go through each game as it was left, however it was left"
     tab.forward()
     expect (game_shown(tab), tab.address()) == game
   }
-}
-
-// Each toast's words, without its button.
-fn notices(tab: BrowserTab) -> List<Text> {
-  tab.texts(css("[data-kind]")).map(text => text.replace(" ×", ""))
 }
 
 test "a served link opens as it was sent, whatever was left on its end" {

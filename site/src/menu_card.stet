@@ -1,6 +1,7 @@
 // The list of orders to choose from, with the stars that each has earned.
 import icons { Icon }
 import widgets/dialog
+import ./choices { Choice }
 import ./kitchen
 import ./meter { Swatch }
 import ./orders { Order, menu }
@@ -11,8 +12,8 @@ live stars = menu.sum(order => kitchen.best.stars(order))
 
 pub fn open() { @is_open = true }
 
-fn choose(index: Int) {
-  if index != kitchen.order_index { kitchen.open_order(index) }
+fn choose(choice: Choice) {
+  if choice != kitchen.choice { kitchen.open_order(choice) }
   @is_open = false
 }
 
@@ -40,7 +41,11 @@ pub view MenuCard() {
 view Dish(index: Int, order: Order) {
   live earned = kitchen.best.stars(order)
 
-  <button class="plain dish" class.current={index == kitchen.order_index} on.click={choose(index)}>
+  <button
+    class="plain dish"
+    class.current={kitchen.choice == :listed(index)}
+    on.click={choose(:listed(index))}
+  >
     <b>"{index + 1}. {order.title}"</b>
     <small>
       "{order.plates} plates · par {order.par()}"

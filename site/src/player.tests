@@ -1,5 +1,6 @@
 // Plays the page as a person would, with the pointer on the canvas.
 import test_tabs { BrowserTab, TestColor, becomes_true, css, open_blank_tab, wait }
+import time
 
 pub const untouched = "Tap a mark on the rim to chop. Drag across the iron to sweep."
 pub const thinking = "The head cook is thinking…"
@@ -39,6 +40,11 @@ pub fn chop(tab: BrowserTab, mark: Str) { sweep(tab, mark, mark) }
 
 pub fn said(tab: BrowserTab) -> Text { tab.texts(css(".advice")).join("") }
 
+// Each toast's words, without its button.
+pub fn notices(tab: BrowserTab) -> List<Text> {
+  tab.texts(css("[data-kind]")).map(text => text.replace(" ×", ""))
+}
+
 // What's said once the head cook has finished thinking.
 pub fn said_after_thought(tab: BrowserTab) -> Text {
   expect becomes_true(5s, () => said(tab) != thinking)
@@ -72,4 +78,20 @@ pub fn pale_in_row(tab: BrowserTab, row: Int) -> Text {
 pub fn drawn_in_row(tab: BrowserTab, row: Int) -> Text {
   wait(1s)
   pale_in_row(tab, row)
+}
+
+pub fn play_hints(tab: BrowserTab, count: Int) {
+  for _ in 0..count {
+    tab.press("h")
+    expect said_after_thought(tab).starts_with("Try this")
+    tab.press("enter")
+  }
+}
+
+// The tab is hidden meanwhile, since days of frames would take too long.
+pub fn wait_until(tab: BrowserTab, moment: Str) {
+  wanted = time.parse(moment) else panic("the test's time is misspelled")
+  tab.hide()
+  wait(wanted - Clock.now())
+  tab.show()
 }

@@ -6,6 +6,7 @@ import ./hand
 import ./kitchen
 import ./links
 import ./menu_card
+import ./orders { menu }
 import ./stage
 import ./tally { Tally }
 
@@ -57,11 +58,12 @@ view ServedControls() {
     }
   </button>
   <button on.click={links.share()}><Icon name={icons.link}/>"Share"</button>
-  if kitchen.has_next_order {
-    <button class="primary" on.click={kitchen.open_order(kitchen.order_index + 1)}>
-      "Next order"<Icon name={icons.arrow_right}/>
-    </button>
-  } else {
-    <button class="primary" on.click={menu_card.open()}>"See your stars"</button>
+  match kitchen.choice {
+    :listed(index) if index + 1 < menu.size =>
+      <button class="primary" on.click={kitchen.open_order(:listed(index + 1))}>
+        "Next order"<Icon name={icons.arrow_right}/>
+      </button>
+    :listed(_) => <button class="primary" on.click={menu_card.open()}>"See your stars"</button>
+    :daily(_) => <button class="primary" on.click={menu_card.open()}>"See the menu"</button>
   }
 }

@@ -1,5 +1,6 @@
 // The order's paper ticket, with what it asks for and how near the griddle is to that.
 import icons { Icon }
+import ./days
 import ./food { Ingredient }
 import ./kitchen
 import ./meter { Swatch }
@@ -18,7 +19,12 @@ fn cooking_time(ingredient: Ingredient) -> Text {
 pub view Ticket() {
   <section class="ticket" aria-label="Order">
     <div class="paper heading">
-      <small>"Order {kitchen.order_index + 1} of {menu.size}"</small>
+      <small>
+        match kitchen.choice {
+          :listed(index) => "Order {index + 1} of {menu.size}"
+          :daily(day) => "{days.with_weekday(day)}"
+        }
+      </small>
       <h2>{kitchen.order.title}</h2>
       <p>{kitchen.order.note}</p>
     </div>
