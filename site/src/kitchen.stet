@@ -7,12 +7,17 @@ import ./links
 import ./scores { Scores }
 import ./servings
 import ./stage
+import ./streaks { CountedDays }
 import ./strokes { Stroke }
 import ./swing { Swing }
 import ./wall_clock
 
 live saved = storage.slot("scores", Scores {})
 pub live best = @saved.value
+
+// These have their own slot, or a tab that's been open since before them would drop them.
+live saved_days = storage.slot("counted-days", CountedDays {})
+pub live counted_days = @saved_days.value
 
 pub var choice: Choice = links.opened.choice else first_choice()
 pub var played: List<Stroke> = links.opened.played
@@ -47,7 +52,12 @@ pub fn strike(stroke: Stroke) {
   if @is_served { save_score(@order.id, @played.size) }
 }
 
-fn save_score(id: Str, stroke_count: Int) { @saved.change(it => it.record(id, stroke_count)) }
+fn save_score(id: Str, stroke_count: Int) {
+  @saved.change(it => it.record(id, stroke_count))
+  :daily(day) = @choice else return
+  today = wall_clock.today()
+  @saved_days.change(it => it.record_serving(day, today))
+}
 
 pub fn take_back() {
   if @history.undo(edit @played) { stage.clear() }

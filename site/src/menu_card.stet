@@ -2,9 +2,12 @@
 import icons { Icon }
 import widgets/dialog
 import ./choices { Choice }
+import ./daily
+import ./days { Day }
 import ./kitchen
 import ./meter { Swatch }
 import ./orders { Order, menu }
+import ./wall_clock
 
 var is_open = false
 
@@ -26,11 +29,13 @@ pub view MenuCard() {
   if @is_open {
     <dialog.Dialog aria-label="Tonight's orders" on.close={@is_open = false}>
       <header class="dialog-top">
-        <hgroup><h2>"Tonight's orders"</h2><p>"{@stars} of {3 * menu.size} stars"</p></hgroup>
+        <h2>"Tonight's orders"</h2>
         <button class="ghost icon" aria-label="Close" on.click={@is_open = false}>
           <Icon name={icons.x}/>
         </button>
       </header>
+      <DailyOrders/>
+      <hgroup><h3>"The twelve"</h3><p>"{@stars} of {3 * menu.size} stars"</p></hgroup>
       <div class="dishes">
         for index, order in menu { <Dish index={index} order={order}/> }
       </div>
@@ -38,24 +43,74 @@ pub view MenuCard() {
   }
 }
 
-view Dish(index: Int, order: Order) {
-  live earned = kitchen.best.stars(order)
+view DailyOrders() {
+  var date = wall_clock.today()
 
+  // One long sleep until midnight would end late if the device slept, or changed its time zone.
+  task follow_date {
+    loop {
+      await sleep(1s)
+      @date = wall_clock.today()
+    }
+  }
+
+  if Day.of(@date) is some(today) {
+    <DailySection today={today}/>
+  } else {
+    <p>"Daily orders begin on {days.in_words(days.first_day)}."</p>
+  }
+}
+
+view DailySection(today: Day) {
+  <section class="daily" aria-label="Daily orders">
+    <div class="lead">
+      <TodaysDish today={today}/>
+      <dl>
+        <div>
+          <dt>"Streak"</dt><dd>{kitchen.counted_days.streak(today).with_noun("day", "days")}</dd>
+        </div>
+        <div><dt>"Daily stars"</dt><dd>"★ {kitchen.best.daily_stars()}"</dd></div>
+      </dl>
+    </div>
+  </section>
+}
+
+view TodaysDish(today: Day) {
+  live order = daily.order_on(today)
+
+  <button
+    class="plain today"
+    class.current={kitchen.choice == :daily(today)}
+    on.click={choose(:daily(today))}
+  >
+    <span class="date">"Today, {days.with_weekday(today)}"</span>
+    <b>{@order.title}</b>
+    <Particulars order={@order}/>
+  </button>
+}
+
+view Dish(index: Int, order: Order) {
   <button
     class="plain dish"
     class.current={kitchen.choice == :listed(index)}
     on.click={choose(:listed(index))}
   >
     <b>"{index + 1}. {order.title}"</b>
-    <small>
-      "{order.plates} plates · par {order.par()}"
-      if kitchen.best.fewest.get(order.id) is some(count) { " · best {count}" }
-    </small>
-    <span class="mix">
-      for share in order.shares() { <Swatch ingredient={share.ingredient}/> }
-      <span class="stars" role="img" aria-label={@earned.with_noun("star", "stars")}>
-        "{"★".repeat(@earned)}{"☆".repeat(3 - @earned)}"
-      </span>
-    </span>
+    <Particulars order={order}/>
   </button>
+}
+
+view Particulars(order: Order) {
+  live earned = kitchen.best.stars(order)
+
+  <small>
+    "{order.plates} plates · par {order.par()}"
+    if kitchen.best.fewest.get(order.id) is some(count) { " · best {count}" }
+  </small>
+  <span class="mix">
+    for share in order.shares() { <Swatch ingredient={share.ingredient}/> }
+    <span class="stars" role="img" aria-label={@earned.with_noun("star", "stars")}>
+      "{"★".repeat(@earned)}{"☆".repeat(3 - @earned)}"
+    </span>
+  </span>
 }

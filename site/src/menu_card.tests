@@ -1,5 +1,8 @@
-import test_tabs { css }
-import ./player { chop, open_stall, sweep }
+import clock { FakeClock }
+import test_tabs { BrowserTab, css, open_blank_tab, wait }
+import ./helpers { dated }
+import ./notation { write_strokes }
+import ./player { chop, open_stall, play_hints, said, sweep, wait_until }
 
 with test_tabs
 
@@ -18,7 +21,7 @@ test "the menu keeps each order's best score, and a new visit begins at the next
   expect later.is_visible("Order 3 of 12") and later.texts(css(".total")) == ["★ 5"]
   later.click("Menu")
   expect later.is_visible("5 of 36 stars")
-  expect later.texts(css(".stars"))[..3] == ["★★★", "★★☆", "☆☆☆"]
+  expect later.texts(css(".dish .stars"))[..3] == ["★★★", "★★☆", "☆☆☆"]
   expect later.texts(css(".dish small"))[1..3] == ["2 plates · par 2 · best 3", "2 plates · par 3"]
 }
 
@@ -51,4 +54,115 @@ test "scores that can't be read don't stop the game, or the next score" {
   chop(tab, "C")
   tab.reload()
   expect tab.texts(css(".total")) == ["★ 3"]
+}
+
+// The stars of today's order, the streak, the daily total and the twelve's.
+fn standing(tab: BrowserTab) -> Text {
+  tab.click("Menu")
+  shown = tab.texts(css(".today .stars, .daily dd, hgroup p")).join(", ")
+  tab.click("Close")
+  shown
+}
+
+test "the menu leads with today's order, and serving it earns daily stars and begins a streak" {
+  set_time_limit(120s)
+  tab = open_stall()
+  expect standing(tab) == "☆☆☆, 0 days, ★ 0, 0 of 36 stars"
+  tab.click("Menu")
+  expect tab.texts(css(".today, .dish"))[0]
+    .starts_with("Today, Monday 1 March 2027 Chili kottu for the cousins 3 plates · par 3")
+  tab.click(css(".today"))
+  expect tab.address() == "/?order=2027-03-01&strokes="
+  play_hints(tab, 3)
+  for _ in 0..2 {
+    expect said(tab) == "Served in 3 strokes, like the head cook!"
+    expect standing(tab) == "★★★, 1 day, ★ 3, 0 of 36 stars" and tab.texts(css(".total")) == ["★ 0"]
+    tab.reload()
+  }
+}
+
+// Follows a link that's one stroke short of serving a day of March, and plays that stroke.
+fn serve(tab: BrowserTab, day_of_march: Int) {
+  order = daily.order_on(dated("2027-03-0{day_of_march}"))
+  tab.visit("/?order={order.id}&strokes={write_strokes(order.recipe[..order.par() - 1])}")
+  play_hints(tab, 1)
+}
+
+test "a day counts only if its order is served before it ends" {
+  set_time_limit(120s)
+  tab = open_stall()
+  for day in 1..=3 {
+    serve(tab, day)
+    wait_until(tab, "2027-03-0{day + 1}T09:00:00Z")
+  }
+
+  expect standing(tab) == "☆☆☆, 3 days, ★ 9, 0 of 36 stars"
+  serve(tab, 2)
+  expect standing(tab) == "☆☆☆, 3 days, ★ 9, 0 of 36 stars"
+  wait_until(tab, "2027-03-05T09:00:00Z")
+  expect standing(tab) == "☆☆☆, 0 days, ★ 9, 0 of 36 stars"
+  serve(tab, 4)
+  expect standing(tab) == "☆☆☆, 0 days, ★ 12, 0 of 36 stars"
+  serve(tab, 5)
+  expect standing(tab) == "★★★, 1 day, ★ 15, 0 of 36 stars"
+  serve(tab, 6)
+  expect standing(tab) == "★★★, 1 day, ★ 18, 0 of 36 stars"
+  wait_until(tab, "2027-03-06T09:00:00Z")
+  expect standing(tab) == "★★★, 2 days, ★ 18, 0 of 36 stars"
+}
+
+test "at midnight the menu moves on, the griddle is left alone, and the day no longer counts" {
+  set_time_limit(120s)
+  (zone, last_minute) = each(
+    ("UTC", "2027-03-01T23:59:00Z"),
+    ("Asia/Colombo", "2027-03-01T18:29:00Z"),
+    ("America/Los_Angeles", "2027-03-02T07:59:00Z"),
+  )
+
+  tab = open_blank_tab()
+  tab.set_time_zone(zone)
+  tab.set_frame_rate(1)
+  tab.visit("/?order=today")
+  wait_until(tab, last_minute)
+  play_hints(tab, 2)
+  game = (tab.address(), tab.texts(css(".heading, .heap")))
+  tab.click("Menu")
+  wait(50s)
+  expect tab.texts(css(".date")) == ["Today, Monday 1 March 2027"]
+  wait(11s)
+  expect tab.texts(css(".date")) == ["Today, Tuesday 2 March 2027"]
+  tab.click("Close")
+  expect (tab.address(), tab.texts(css(".heading, .heap"))) == game
+  play_hints(tab, 1)
+  expect standing(tab) == "☆☆☆, 0 days, ★ 3, 0 of 36 stars"
+}
+
+test "a served daily game that's opened, reloaded or come back to earns nothing" {
+  set_time_limit(120s)
+  recipe = write_strokes(daily.order_on(dated("2027-03-01")).recipe)
+  tab = open_stall("/?order=today&strokes={recipe}")
+  tab.reload()
+  tab.click("Start over")
+  tab.click("Undo")
+  tab.click("Menu")
+  tab.click(css(".dish:last-child"))
+  tab.back()
+  expect tab.is_visible("Replay") and standing(tab) == "☆☆☆, 0 days, ★ 0, 0 of 36 stars"
+}
+
+test "two tabs that serve different days both keep their stars and their days" {
+  set_time_limit(120s)
+  (one, other) = (open_stall("/?order=2027-03-01"), open_stall("/?order=2027-03-02"))
+  play_hints(other, 3)
+  play_hints(one, 3)
+  play_hints(other, 1)
+  other.hide()
+  wait_until(one, "2027-03-02T09:00:00Z")
+  expect standing(one) == "★★★, 2 days, ★ 6, 0 of 36 stars"
+}
+
+test "a clock that's set before 2027 leaves just the twelve" with Clock = FakeClock { ms: 0 } {
+  tab = open_stall()
+  tab.click("Menu")
+  expect tab.is_visible("Daily orders begin on 1 January 2027.") and tab.count(css(".dish")) == 12
 }

@@ -59,7 +59,11 @@ pub fn Order.stars_for(self, stroke_count: Int) -> Int {
   claim (result == 2) == (1 <= over_par <= 2)
   claim (result == 1) == (over_par > 2)
 
-  if stroke_count <= @par() { 3 } else if stroke_count <= @par() + 2 { 2 } else { 1 }
+  stars_at(@par(), stroke_count)
+}
+
+pub fn stars_at(par: Int, stroke_count: Int) -> Int {
+  if stroke_count <= par { 3 } else if stroke_count <= par + 2 { 2 } else { 1 }
 }
 
 pub fn lay(flame: Flame, layout: Str) -> Griddle {

@@ -1,5 +1,7 @@
 // The fewest strokes in which each order has been served, by the order's id.
 import json { Json }
+import time { Date }
+import ./days { Day }
 import ./orders { Order, menu }
 
 pub data Scores { fewest: Map<Text, Int> = Map() }
@@ -26,6 +28,15 @@ pub fn Scores.stars(self, order: Order) -> Int {
   }
 
   @fewest.get(order.id).map(count => order.stars_for(count)) else 0
+}
+
+// A day's par is known without opening its order, which keeps years of scores quick to add up.
+pub fn Scores.stars_on(self, day: Day) -> Int {
+  @fewest.get("{day}").map(count => orders.stars_at(days.par_on(day), count)) else 0
+}
+
+pub fn Scores.daily_stars(self) -> Int {
+  @fewest.keys().filter_map(id => Day.of(try Date.parse(id))).sum(day => @stars_on(day))
 }
 
 // The place on the menu of the first order that's still to be served.
