@@ -6,6 +6,7 @@ import ./daily
 import ./days { Day }
 import ./kitchen
 import ./meter { Swatch }
+import ./month_page { MonthPage }
 import ./orders { Order, menu }
 import ./wall_clock
 
@@ -72,6 +73,7 @@ view DailySection(today: Day) {
         <div><dt>"Daily stars"</dt><dd>"★ {kitchen.best.daily_stars()}"</dd></div>
       </dl>
     </div>
+    <MonthPage today={today} on.choose={choose(:daily(value))}/>
   </section>
 }
 
