@@ -29,6 +29,7 @@ li { display: flex; align-items: center; gap: 0.5rem; margin: 0 }
   .recipe { grid-area: recipe }
   .checks { grid-area: checks; align-content: start; mask: none }
   small { float: right; line-height: 1.6rem }
+  .dated { display: block; float: none; line-height: 1 }
   h2 { margin-bottom: 0.15rem; font-size: 1.15rem }
   h3 { letter-spacing: 0; font-size: 0.68rem }
 

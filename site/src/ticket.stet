@@ -19,12 +19,10 @@ fn cooking_time(ingredient: Ingredient) -> Text {
 pub view Ticket() {
   <section class="ticket" aria-label="Order">
     <div class="paper heading">
-      <small>
-        match kitchen.choice {
-          :listed(index) => "Order {index + 1} of {menu.size}"
-          :daily(day) => "{days.with_weekday(day)}"
-        }
-      </small>
+      match kitchen.choice {
+        :listed(index) => <small>"Order {index + 1} of {menu.size}"</small>
+        :daily(day) => <small class="dated">{days.with_weekday(day)}</small>
+      }
       <h2>{kitchen.order.title}</h2>
       <p>{kitchen.order.note}</p>
     </div>
