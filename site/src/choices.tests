@@ -79,7 +79,7 @@ test "a daily order is hinted, undone, reloaded and replayed, and then offers th
   expect said(tab) == "Served in 3 strokes, like the head cook!"
   tab.click("Replay")
   expect tab.is_visible("Stop") and not tab.is_visible("Next order")
-  tab.click("See the menu")
+  tab.click("Open menu")
   expect tab.is_visible("Tonight's orders")
 }
 

@@ -3,6 +3,7 @@ import browser
 import router
 import widgets/toasts
 import ./choices { Choice }
+import ./days { Day }
 import ./kitchen
 import ./link_reading
 import ./notation
@@ -79,5 +80,23 @@ pub action share() {
     toasts.show("Link copied. Whoever opens it can replay your kottu.", kind: :success)
   } else {
     toasts.show("The link couldn't be copied. It's in the address bar too.", kind: :warning)
+  }
+}
+
+// Unlike Share, this gives no stroke away.
+pub action challenge(day: Day, best: Int) {
+  skip if running
+
+  claim before toasts.show(text, kind, _) {
+    text.starts_with("Challenge copied") == (last Copier.write returned :copied)
+      and (kind == :success) == (last Copier.write returned :copied)
+  }
+
+  score = "{best.with_noun("stroke", "strokes")}, par {days.par_on(day)}"
+  link = "{window.location.origin}{window.location.pathname}?order={day}"
+  if await Copier.write("Kottu for {days.in_words(day)}: {score}. {link}") is :copied {
+    toasts.show("Challenge copied. Its link gives no strokes away.", kind: :success)
+  } else {
+    toasts.show("The challenge couldn't be copied.", kind: :warning)
   }
 }

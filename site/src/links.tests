@@ -1,5 +1,5 @@
-import test_tabs { BrowserTab, css, wait }
-import ./player { chop, notices, open_stall, said, sweep }
+import test_tabs { BrowserTab, css, role, wait }
+import ./player { chop, notices, open_stall, play_hints, said, sweep }
 
 with test_tabs
 
@@ -194,4 +194,44 @@ test "Share says so when the clipboard refuses the link" with Copier = RefusingC
   tab = open_stall("/?order=plain&strokes=xC")
   tab.click("Share")
   expect notices(tab) == ["The link couldn't be copied. It's in the address bar too."]
+}
+
+test "Challenge copies my best and a bare link, and isn't offered to a friend who has no score" {
+  set_time_limit(120s)
+  tab = open_stall("/?order=today")
+  play_hints(tab, 3)
+  tab.click("Share")
+  shared = tab.copied() else ""
+  (site, _) = shared.cut('?')
+  tab.click("Challenge")
+  expect tab.copied() == "Kottu for 1 March 2027: 3 strokes, par 3. {site}?order=2027-03-01"
+  expect notices(tab).has("Challenge copied. Its link gives no strokes away.")
+
+  expect shared.ends_with(tab.address())
+  friend = open_stall(tab.address(), browser: "friend")
+  friend.click("Replay")
+  expect friend.is_visible("Stop") and not friend.is_visible("Challenge")
+  friend.click("Menu")
+  expect friend.texts(css(".today .stars, .daily dd")) == ["☆☆☆", "0 days", "★ 0"]
+}
+
+test "Challenge gives my best rather than the game's strokes, and only on a served daily order" {
+  set_time_limit(120s)
+  tab = open_stall("/?order=plain&strokes=xC")
+  tab.store(:local, "scores", `{"fewest":{"plain":1,"2027-01-04":7}}`)
+  expect tab.is_visible("Share") and not tab.is_visible("Challenge")
+  tab.visit("/?order=2027-01-04&strokes=sC1-s31-xC#friend")
+  tab.click("Challenge")
+  copied = tab.copied() else ""
+  expect copied.starts_with("Kottu for 4 January 2027: 7 strokes, par 3. http")
+  expect copied.ends_with("/?order=2027-01-04")
+  tab.click("Undo")
+  expect not tab.is_visible(role(:button, "Challenge"))
+}
+
+test "Challenge says so when the clipboard refuses it" with Copier = RefusingCopier {} {
+  tab = open_stall("/?order=today")
+  play_hints(tab, 3)
+  tab.click("Challenge")
+  expect notices(tab) == ["The challenge couldn't be copied."]
 }

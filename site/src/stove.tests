@@ -25,7 +25,11 @@ fn places(tab: BrowserTab) -> List<BoundingBox> {
 test "Undo and Start over stay put however an order is served or unserved, on any screen" {
   set_time_limit(120s)
   (width, height) = each((1280, 800), (1280, 600), (720, 500), (390, 844), (320, 640))
-  game = each("plain&strokes=xC", "special&strokes=sB1-s32-xC-x3-sC2-xC")
+  game = each(
+    "plain&strokes=xC",
+    "special&strokes=sB1-s32-xC-x3-sC2-xC",
+    "2027-01-04&strokes=sC1-s31-xC",
+  )
   tab = open_stall("/?order={game}")
   tab.resize(width, height)
   for scroll in [0.0, 2000.0] {
