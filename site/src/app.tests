@@ -92,3 +92,9 @@ test "random clicks never break the page" {
   set_time_limit(120s)
   open_stall("/?order=egg&strokes=sC2-xC").run_random_steps(40)
 }
+
+test "the help explains daily orders and the streak" {
+  tab = open_stall()
+  tab.click("How to play")
+  expect tab.is_visible("Daily orders") and tab.is_visible("Your streak")
+}

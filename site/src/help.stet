@@ -23,6 +23,7 @@ pub view Help() {
       </p>
       <div class="rules">
         <Rules/>
+        <DailyRules/>
         <Rule title="Keys">
           "Press A–E or 1–5 to aim a chop. Press it again to open the blades for a sweep onto that line, and again to open them wider. "
           "Enter also plays a hinted stroke, and Escape puts the hint away."
@@ -49,6 +50,17 @@ view Rules() {
   <Rule title="Serve">
     "Make one heap for each plate, anywhere on the griddle, with the same bites of each ingredient and nothing raw or burned. "
     "Par earns three stars, and up to two strokes more earns two."
+  </Rule>
+}
+
+view DailyRules() {
+  <Rule title="Daily orders">
+    "The menu has a new order every day, the same for everyone, with a par from 3 on Monday to 6 at the weekend. Its calendar has the earlier ones. "
+    "Once you've served one, Challenge copies your best score and a link that gives no strokes away."
+  </Rule>
+  <Rule title="Your streak">
+    "A day counts if you serve its order before midnight, where you are. Serving it later still earns its stars. "
+    "Your streak is the run of counted days up to today, or up to yesterday until you've served today's."
   </Rule>
 }
 
