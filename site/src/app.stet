@@ -2,15 +2,19 @@ import browser
 import icons { Icon }
 import widgets/toasts
 import widgets/tooltips
+import ./hand
 import ./heap_list { HeapList }
 import ./help { Help }
 import ./keys
+import ./kitchen
 import ./links { BrowserCopier, Copier }
 import ./menu_card { MenuCard }
 import ./paint/scene
 import ./paint/steel
+import ./scores
 import ./sound { Loudspeaker }
 import ./stove { Stove }
+import ./streaks
 import ./ticket { Ticket }
 import ./web_audio { WebAudio }
 
@@ -22,6 +26,11 @@ claim never uses Loudspeaker except [sound.play]
 
 // Every preview goes through the function that claims which griddle and stroke it shows.
 claim never uses steel.paint_landings except [scene.paint_cooking]
+
+// Only playing a stroke earns a star or a counted day, so opening a link can't.
+claim never uses scores.Scores.record except [kitchen.strike]
+claim never uses streaks.CountedDays.record_serving except [kitchen.strike]
+claim never uses kitchen.strike except [hand.release, hand.strike_poised]
 
 // How far down the page the window reaches. The page never gets shorter than this, since the
 // browser would then scroll it, and the buttons would move under the pointer.

@@ -14,6 +14,8 @@ pub const weekday_names = [
 ]
 
 pub fn par_on(day: Day) -> Int {
+  claim result == [3, 4, 4, 5, 5, 6, 6][day.weekday() - 1]
+
   match day.weekday() {
     1 => 3
     2 | 3 => 4
