@@ -42,7 +42,7 @@ test "the whole menu can be cooked from the keyboard" {
   tab.click("See your stars")
   expect tab.is_visible("36 of 36 stars")
   tab.visit("/")
-  expect tab.is_visible("Order 1 of 12")
+  expect tab.is_visible("Monday 1 March 2027")
 }
 
 test "Escape, an undo or starting over drops the drag that's under way" {
