@@ -61,14 +61,13 @@ view ServedControls() {
   if kitchen.choice is :daily(day) and kitchen.best.fewest.get(kitchen.order.id) is some(best) {
     <button on.click={links.challenge(day, best)}><Icon name={icons.swords}/>"Challenge"</button>
   }
-  match kitchen.choice {
-    :listed(index) if index + 1 < menu.size => <button
-      class="primary"
-      on.click={kitchen.open_order(:listed(index + 1))}
-    >
+  if kitchen.choice is :listed(index) and index + 1 < menu.size {
+    <button class="primary" on.click={kitchen.open_order(:listed(index + 1))}>
       "Next order"<Icon name={icons.arrow_right}/>
     </button>
-    :listed(_) => <button class="primary" on.click={menu_card.open()}>"See your stars"</button>
-    :daily(_) => <button class="primary" on.click={menu_card.open()}>"Open menu"</button>
+  } else {
+    <button class="primary" on.click={menu_card.open()}>
+      if kitchen.choice is :daily(_) { "Open menu" } else { "See your stars" }
+    </button>
   }
 }
