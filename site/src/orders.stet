@@ -53,6 +53,27 @@ pub fn Order.until_served(self, played: [Stroke]) -> List<Stroke> {
   played
 }
 
+// The game that the other strokes would have made. They may serve the order before their last.
+pub fn Order.game_without(self, played: [Stroke], index: Int) -> List<Stroke> {
+  require 0 <= index < played.size
+
+  // It has the other strokes in their order, up to the first that serves and no further.
+  claim result.size < played.size
+  claim every i in 0..result.size {
+    result[i] == played[if i < index { i } else { i + 1 }]
+  }
+
+  claim every count in 0..result.size { not @is_served_by(result[..count]) }
+  claim result.size == played.size - 1 or @is_served_by(result)
+
+  // No earlier stroke is lost, unless the game had ended before it.
+  claim result.size >= index or @is_served_by(played[..result.size])
+
+  game = @until_served(played[..index] + played[index + 1..])
+  prove if game.size < index { game == played[..game.size] }
+  game
+}
+
 pub fn Order.stars_for(self, stroke_count: Int) -> Int {
   spec over_par = stroke_count - @recipe.size
   claim (result == 3) == (over_par <= 0)

@@ -1,3 +1,5 @@
+import ./helpers { moves }
+
 test "each recipe serves its order, on its last stroke and no sooner" {
   order = menu[each(0..menu.size)]
   for count in 0..=order.par() {
@@ -17,4 +19,40 @@ test "no two orders share an id" { expect Set.of(menu.map(order => order.id)).si
 
 test "par earns three stars, and two strokes more still earn two" {
   expect [2, 3, 4, 5, 50].map(count => menu[1].stars_for(count)) == [3, 2, 2, 1, 1]
+}
+
+test "a game without a stroke ends where the others serve the order" {
+  plain = menu[0]
+  expect plain.game_without(moves("xA"), 0).is_empty()
+  expect plain.game_without(moves("xA-xE-xB"), 1) == moves("xA-xB")
+
+  // The sweep took the roti off column C, so the chop missed it.
+  expect plain.game_without(moves("sB1-xC-xA-xE"), 0) == moves("xC")
+}
+
+// Tries each stroke but the skipped one, as a player would. A served order takes no more.
+fn played_by_hand(order: Order, tried: [Stroke], skipped: Int? = none) -> List<Stroke> {
+  var game = List<Stroke>()
+  for i, stroke in tried {
+    if skipped != i and not order.is_served_by(game) { game.push(stroke) }
+  }
+
+  game
+}
+
+test "taking out any stroke of a recipe with two slips gives the game that skips it" (
+  slip: u8,
+  place: u8,
+  last_slip: u8,
+) {
+  set_time_limit(120s)
+  for order in menu {
+    var tried = copy order.recipe
+    tried.insert(Int(place) % order.par(), strokes.all[Int(slip) % strokes.all.size])
+    tried.push(strokes.all[Int(last_slip) % strokes.all.size])
+    game = played_by_hand(order, tried)
+    for index in 0..game.size {
+      expect order.game_without(game, index) == played_by_hand(order, game, skipped: index)
+    }
+  }
 }
