@@ -15,6 +15,7 @@ import ./scores
 import ./sound { Loudspeaker }
 import ./stove { Stove }
 import ./streaks
+import ./tally
 import ./ticket { Ticket }
 import ./web_audio { WebAudio }
 
@@ -27,10 +28,11 @@ claim never uses Loudspeaker except [sound.play]
 // Every preview goes through the function that claims which griddle and stroke it shows.
 claim never uses steel.paint_landings except [scene.paint_cooking]
 
-// Only playing a stroke earns a star or a counted day, so opening a link can't.
-claim never uses scores.Scores.record except [kitchen.strike]
-claim never uses streaks.CountedDays.record_serving except [kitchen.strike]
+// Only playing a stroke or taking one out earns a star or a counted day, so a link or Undo can't.
+claim never uses scores.Scores.record except [kitchen.strike, kitchen.take_out]
+claim never uses streaks.CountedDays.record_serving except [kitchen.strike, kitchen.take_out]
 claim never uses kitchen.strike except [hand.release, hand.strike_poised]
+claim never uses kitchen.take_out except [tally.take_out]
 
 // How far down the page the window reaches. The page never gets shorter than this, since the
 // browser would then scroll it, and the buttons would move under the pointer.

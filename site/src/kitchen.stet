@@ -52,6 +52,15 @@ pub fn strike(stroke: Stroke) {
   if @is_served { save_score(@order.id, @played.size) }
 }
 
+pub fn take_out(index: Int) {
+  @history.record(@played)
+  @played = @order.game_without(@played, index)
+  stage.clear()
+  if not @is_served { return }
+  stage.replay_after_plating()
+  save_score(@order.id, @played.size)
+}
+
 fn save_score(id: Str, stroke_count: Int) {
   @saved.change(it => it.record(id, stroke_count))
   :daily(day) = @choice else return

@@ -2,7 +2,7 @@ import clock { FakeClock }
 import test_tabs { BrowserTab, css, open_blank_tab, wait }
 import ./helpers { dated }
 import ./notation { write_strokes }
-import ./player { chop, open_stall, play_hints, said, sweep, wait_until }
+import ./player { chop, open_stall, play_hints, said, standing, sweep, wait_until }
 
 with test_tabs
 
@@ -54,14 +54,6 @@ test "scores that can't be read don't stop the game, or the next score" {
   chop(tab, "C")
   tab.reload()
   expect tab.texts(css(".total")) == ["★ 3"]
-}
-
-// The stars of today's order, the streak, the daily total and the twelve's.
-fn standing(tab: BrowserTab) -> Text {
-  tab.click("Menu")
-  shown = tab.texts(css(".today .stars, .daily dd, hgroup p")).join(", ")
-  tab.click("Close")
-  shown
 }
 
 test "the menu leads with today's order, and serving it earns daily stars and begins a streak" {

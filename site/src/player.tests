@@ -40,6 +40,22 @@ pub fn chop(tab: BrowserTab, mark: Str) { sweep(tab, mark, mark) }
 
 pub fn said(tab: BrowserTab) -> Text { tab.texts(css(".advice")).join("") }
 
+// The stars of today's order, the streak, the daily total and the twelve's.
+pub fn standing(tab: BrowserTab) -> Text {
+  tab.click("Menu")
+  shown = tab.texts(css(".today .stars, .daily dd, hgroup p")).join(", ")
+  tab.click("Close")
+  shown
+}
+
+// The game's strokes, as the address has them.
+pub fn written(tab: BrowserTab) -> Text {
+  tab.address().cut_text("&strokes=").1 else panic("the address holds no game")
+}
+
+// A stroke in the tally, counting from 1.
+pub fn beat(number: Int) -> Text { css("#stroke-{number - 1}") }
+
 // Each toast's words, without its button.
 pub fn notices(tab: BrowserTab) -> List<Text> {
   tab.texts(css("[data-kind]")).map(text => text.replace(" ×", ""))

@@ -31,6 +31,8 @@ pub fn begin(take swung: Swing) {
   @is_replay_due = true
 }
 
+pub fn replay_after_plating() { @is_replay_due = true }
+
 pub fn clear() {
   stop_replay()
   @is_replay_due = false
