@@ -49,7 +49,13 @@ task follow_scroll {
 }
 
 view Page() {
-  <div class="stall dark" style.min-height="max(100dvh, {@reach}px)" on.keydown={keys.press(event)}>
+  <div
+    class="stall dark"
+    role="presentation"
+    style.min-height="max(100dvh, {@reach}px)"
+    on.keydown={keys.press(event)}
+    on.click={tally.put_offer_away()}
+  >
     <header>
       <h1>"Two Scrapers, " <span>"One Griddle"</span></h1>
       <div class="tools">

@@ -3,6 +3,7 @@ import widgets/shortcuts { Command }
 import ./grid { Line, lines }
 import ./hand
 import ./kitchen
+import ./tally
 
 pub type Wish = aim(Line) | strike | cancel | undo | start_over | hint
 
@@ -26,12 +27,19 @@ var listener = shortcuts.Listener()
 // Unless the blades hover over a stroke, Enter is left for the button that has the focus.
 live commands = aiming + listed.filter(command => match command.id {
   :strike => hand.poised is not none
-  :cancel => hand.can_put_down
+  :cancel => hand.can_put_down or tally.offered is not none
   else => true
 })
 
 pub fn press(event: KeyEvent) {
   wish = @listener.press(event, @commands) else return
+
+  // The offer may be covering the advice, so any wish puts it away. Escape then does nothing more.
+  if tally.offered is not none {
+    tally.put_offer_away()
+    if wish == :cancel { return }
+  }
+
   match wish {
     :aim(line) => hand.aim_at(line)
     :strike => hand.strike_poised()

@@ -28,8 +28,10 @@ pub view Stove() {
   <section class="stove" aria-label="Stove">
     <Board/>
     <p class="advice" role="status">{@message}</p>
-    <Controls/>
-    <Tally/>
+    <div class="counter">
+      <Controls/>
+      <Tally/>
+    </div>
   </section>
 }
 

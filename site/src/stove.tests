@@ -1,5 +1,5 @@
-import test_tabs { BoundingBox, BrowserTab, css, wait }
-import ./player { open_stall }
+import test_tabs { BoundingBox, BrowserTab, css, open_blank_tab, wait }
+import ./player { beat, open_stall }
 
 with test_tabs
 
@@ -61,4 +61,39 @@ test "they stay put when serving adds a digit to the stars in the header" {
   first = places_on_phones(tab)
   for key in ["c", "enter"] { tab.press(key) }
   expect tab.texts(css(".total")) == ["★ 12"] and places_on_phones(tab) == first
+}
+
+test "the offer is all on the screen and clear of the buttons, and taking it doesn't move them" {
+  set_time_limit(120s)
+  (width, height) = each((1280, 800), (720, 500), (360, 640), (360, 800), (320, 640))
+  (game, number) = each(
+    ("2027-03-01&strokes=sC2-x1-xC-s31", 2),
+    ("plain&strokes=sB1-xC-xA-xE", 1),
+    ("plain&strokes=sC2", 1),
+    ("plain&strokes={"sC2-".repeat(199)}xA", 100),
+  )
+
+  tab = open_blank_tab()
+  if width < 1000 { tab.add_touch_screen() }
+  tab.set_frame_rate(4)
+  tab.resize(width, height)
+  tab.visit("/?order={game}")
+  tab.hover(beat(number))
+  wait(250ms)
+  first = places(tab)
+  tab.click(beat(number))
+  box = tab.bounding_box(css(".offer"))
+  expect box.x >= 0.0 and box.x + box.width <= F64(width)
+  expect box.y >= 0.0 and box.y + box.height <= F64(height)
+  expect box == tab.bounding_box(css("#offer")) and not tab.overflows_horizontally(css(".offer"))
+  expect places(tab) == first
+
+  // A tally that's taller than the window leaves no room on either side.
+  if tab.bounding_box(css(".tally")).height < F64(height) {
+    expect not first.any(place => place.overlaps(box))
+  }
+
+  tab.click("Take out")
+  wait(500ms)
+  expect not tab.address().ends_with(game) and places(tab) == first
 }

@@ -1,5 +1,5 @@
-import test_tabs { css, role, wait }
-import ./player { beat, open_stall, said, said_after_thought, thinking, untouched, written }
+import test_tabs { BrowserTab, css, open_blank_tab, role, wait }
+import ./player { beat, chop, open_stall, said, said_after_thought, thinking, untouched, written }
 
 with test_tabs
 
@@ -12,14 +12,14 @@ test "the keyboard can find out how far each sweep reached, as the mouse can" {
     expect tab.texts(role(:tooltip)) == [described]
   }
 
-  tab.hover(css(".beat:first-child"))
+  tab.hover(beat(1))
   wait(500ms)
   expect tab.texts(role(:tooltip)) == ["Sweep columns B–D onto C"]
 }
 
 test "a stroke's tooltip doesn't get in the way of the buttons that it covers" {
   tab = open_stall("/?order=special&strokes=sC1-sC2")
-  tab.hover(css(".beat:first-child"))
+  tab.hover(beat(1))
   wait(500ms)
   (tip, button) = (tab.bounding_box(role(:tooltip)), tab.bounding_box("Start over"))
   expect tip.x < button.x + button.width - 10.0 < tip.x + tip.width
@@ -74,4 +74,102 @@ test "Delete and Backspace do nothing while no stroke has the focus" {
   tab = open_stall("/?order=plain&strokes=xA-xE")
   for key in ["delete", "backspace"] { tab.press_in("Undo", key) }
   expect written(tab) == "xA-xE"
+}
+
+fn offer(tab: BrowserTab) -> Text { tab.texts(css(".offer")).join("") }
+
+test "a click on a stroke offers to take it out, and Undo then brings it back" {
+  set_time_limit(120s)
+  tab = open_stall("/?order=special&strokes=sB1-xE-s32-xC")
+  tab.click(beat(2))
+  expect offer(tab) == "Stroke 2: Chop column E Take out" and written(tab) == "sB1-xE-s32-xC"
+  tab.press("escape")
+  expect offer(tab) == ""
+  tab.click(beat(2))
+  tab.click("Take out")
+  expect written(tab) == "sB1-s32-xC" and tab.texts(css(".tally p")) == ["3 strokes · par 6"]
+  expect tab.texts(css(".heap", showing: "E3")) == ["E3 4 leek raw 4 chili raw"]
+  expect offer(tab) == "" and tab.is_focused(beat(2))
+  for game in ["sB1-xE-s32-xC", "sB1-xE-s32"] {
+    tab.click("Undo")
+    expect written(tab) == game
+  }
+}
+
+test "opening the offer and closing it leaves a hint, an aim or a replay alone" {
+  set_time_limit(120s)
+  (key, advice) = each(("h", "Try this: Chop column C."), ("b", "Chop column B"))
+  tab = open_stall("/?order=egg&strokes=sC2")
+  tab.press(key)
+  tab.click(beat(1))
+  expect offer(tab) != "" and said(tab) == advice
+  tab.press("escape")
+  expect offer(tab) == "" and said(tab) == advice
+  tab.visit("/?order=egg&strokes=sC2-xC")
+  tab.click("Replay")
+  tab.click(beat(1))
+  expect offer(tab) != "" and tab.is_visible("Stop")
+}
+
+test "a click elsewhere or one of the game's keys puts the offer away, and still does its own job" {
+  set_time_limit(120s)
+  tab = open_stall("/?order=low&strokes=xA-xE-xB")
+  for target in [css("h1"), css("#griddle"), beat(1), "Undo"] {
+    tab.click(beat(1))
+    tab.click(css(".offer span"))
+    expect offer(tab) == "Stroke 1: Chop column A Take out"
+    tab.click(target)
+    expect (target, offer(tab)) == (target, "")
+  }
+
+  tab.click(beat(1))
+  chop(tab, "D")
+  expect offer(tab) == "" and written(tab) == "xA-xE-xD"
+  tab.click(beat(1))
+  tab.press("b")
+  expect offer(tab) == "" and said(tab) == "Chop column B"
+}
+
+test "the offer moves to another stroke that's clicked, and goes when Back changes the game" {
+  set_time_limit(120s)
+  tab = open_stall("/?order=low&strokes=xA-xE")
+  tab.click("Menu")
+  tab.click(css(".dish:first-child"))
+  for mark in ["A", "E"] { chop(tab, mark) }
+  tab.click(beat(1))
+  tab.click(beat(2))
+  expect offer(tab) == "Stroke 2: Chop column E Take out"
+  tab.back()
+  expect tab.is_visible("Low on gas") and offer(tab) == ""
+}
+
+test "the offer can be opened, left and taken from the keyboard" {
+  set_time_limit(120s)
+  tab = open_stall("/?order=low&strokes=xA-xE-xB")
+  tab.focus("Hint")
+  for key in ["tab", "tab", "enter", "tab"] {
+    tab.press(key)
+    wait(500ms)
+  }
+
+  expect tab.is_focused("Take out") and tab.count(role(:tooltip)) == 0
+  tab.press("escape")
+  expect offer(tab) == "" and tab.is_focused(beat(2))
+  for key in ["space", "tab", each("enter", "space", "delete")] { tab.press(key) }
+  expect written(tab) == "xA-xB" and offer(tab) == "" and tab.is_focused(beat(2))
+}
+
+test "Enter plays a hinted stroke even if one in the tally has the focus" {
+  tab = open_stall("/?order=egg&strokes=sC2")
+  tab.press_in(beat(1), "h")
+  tab.press("enter")
+  expect written(tab) == "sC2-xC" and offer(tab) == ""
+}
+
+test "the keys go on working once the only stroke has been taken out by the mouse" {
+  tab = open_stall("/?order=plain&strokes=xA")
+  tab.click(beat(1))
+  tab.click("Take out")
+  for key in ["b", "enter"] { tab.press(key) }
+  expect written(tab) == "xB"
 }
