@@ -1,5 +1,7 @@
-import test_tabs { becomes_true, css, wait }
-import ./player { beat, drawn_stars, open_stall, said, standing, wait_until, written }
+import test_tabs { BrowserTab, becomes_true, css, open_blank_tab, wait }
+import ./player {
+  beat, chop, drawn_in_row, drawn_stars, open_stall, said, standing, sweep, wait_until, written,
+}
 
 with test_tabs
 
@@ -56,4 +58,90 @@ test "tomorrow's order, served by taking a stroke out, joins the streak when its
   expect standing(tab) == "☆☆☆, 0 days, ★ 3, 0 of 36 stars"
   wait_until(tab, "2027-03-02T09:00:00Z")
   expect standing(tab) == "★★★, 1 day, ★ 3, 0 of 36 stars"
+}
+
+fn click_out(tab: BrowserTab, number: Int) {
+  tab.click(beat(number))
+  tab.click("Take out")
+}
+
+test "the heat is as if the stroke had never been played, and a reload keeps it so" {
+  set_time_limit(120s)
+  tab = open_stall("/?order=carrot&strokes=sB1-sC2-x1-s21")
+  expect said(tab) == "Aiyo! Burned leek can't be served. Undo, or start over."
+  click_out(tab, 3)
+  for _ in 0..2 {
+    expect tab.texts(css(".heap h3, .heap b")) == ["C2", "8 roti", "2 leek", "4 carrot"]
+    for row, heat in ["1 step", "2 steps", "3 steps"] {
+      expect tab.name_of(css(".heap li:nth-child({row + 1}) [role=img]")) == "{heat} of heat"
+    }
+
+    expect tab.is_visible("Nothing burned")
+    tab.reload()
+  }
+
+  chop(tab, "C")
+  expect said(tab) == "Served in 4 strokes, like the head cook!"
+}
+
+test "taking a stroke out during a replay can better a score, and unserving doesn't lose it" {
+  set_time_limit(120s)
+  tab = open_stall("/?order=egg")
+  chop(tab, "A")
+  sweep(tab, "A3", "C3")
+  chop(tab, "C")
+  expect written(tab) == "xA-sC2-xC" and tab.texts(css(".total")) == ["★ 2"]
+  expect becomes_true(5s, () => tab.count(css(".sounding")) == 1)
+  click_out(tab, 1)
+  expect said(tab) == "Served in 2 strokes, like the head cook!" and tab.is_visible("Replay")
+  expect tab.count(css(".sounding")) == 0 and tab.texts(css(".total")) == ["★ 3"]
+  expect becomes_true(5s, () => tab.texts(css(".sounding")) == ["C"])
+  click_out(tab, 1)
+  expect written(tab) == "xC" and tab.is_visible("Hint") and not tab.is_visible("Share")
+  expect drawn_in_row(tab, 3) == "A3 E3" and tab.count(css(".sounding")) == 0
+  expect tab.stored(:local, "scores") == `{"fewest":{"egg":2}}`
+}
+
+test "on a phone, taking a stroke out serves a daily order, whose day counts if it hasn't ended" {
+  set_time_limit(120s)
+  (now, earned) = each(
+    ("2027-03-01T10:00:00Z", "★★★, 1 day, ★ 3, 0 of 36 stars"),
+    ("2027-03-02T10:00:00Z", "☆☆☆, 0 days, ★ 3, 0 of 36 stars"),
+  )
+
+  tab = open_blank_tab()
+  tab.add_touch_screen()
+  tab.set_frame_rate(4)
+  tab.resize(360, 740)
+  tab.visit("/?order=2027-03-01&strokes=sC2-x1-xC-s31")
+  wait_until(tab, now)
+  tab.tap(beat(2))
+  tab.tap("Take out")
+  expect said(tab) == "Served in 3 strokes, like the head cook!" and tab.is_visible("Challenge")
+  expect standing(tab) == earned
+  tab.tap("Undo")
+  expect said(tab) == "Aiyo! Burned chili can't be served. Undo, or start over."
+  expect standing(tab) == earned
+}
+
+test "an Undo that makes the order served again earns nothing" {
+  (id, game, left) = each(("egg", "sC2-xC", "sC2"), ("2027-03-01", "sC2-xC-s31", "sC2-s31"))
+  tab = open_stall("/?order={id}&strokes={game}")
+  click_out(tab, 2)
+  expect written(tab) == left and not tab.is_visible("Share")
+  tab.click("Undo")
+  expect written(tab) == game and tab.is_visible("Share") and tab.stored_keys(:local).is_empty()
+}
+
+test "taking a stroke out is no step for Back" {
+  set_time_limit(120s)
+  tab = open_stall("/?order=low&strokes=s32")
+  tab.click("Menu")
+  tab.click(css(".dish:first-child"))
+  for mark in ["A", "E"] { chop(tab, mark) }
+  click_out(tab, 1)
+  tab.back()
+  expect tab.is_visible("Low on gas") and written(tab) == "s32"
+  tab.forward()
+  expect tab.is_visible("Plain, for two") and written(tab) == "xE"
 }
