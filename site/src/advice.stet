@@ -39,11 +39,13 @@ pub fn on_griddle(griddle: Griddle, plates: Int) -> Text {
   }
 }
 
-pub fn on_hint(hint: Hint) -> Text {
+pub fn on_hint(hint: Hint, undo_takes_off: fn(Int) -> Bool) -> Text {
   match hint {
     :play(stroke) => "Try this: {stroke.describe()}."
-    :go_back(count) =>
-      "No quick finish from here. Undo {count.with_noun("stroke", "strokes")} and ask again."
+    :go_back(count) => {
+      way = if undo_takes_off(count) { "Undo" } else { "Take out the last" }
+      "No quick finish from here. {way} {count.with_noun("stroke", "strokes")} and ask again."
+    }
   }
 }
 

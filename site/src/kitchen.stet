@@ -72,6 +72,13 @@ pub fn take_back() {
   if @history.undo(edit @played) { stage.clear() }
 }
 
+// Whether this many Undos would take off that many strokes. One that was taken out comes back.
+pub fn undo_takes_off(count: Int) -> Bool {
+  var steps = copy @history, game = copy @played
+  for _ in 0..count { steps.undo(edit game) }
+  game.size == @played.size - count and @played.starts_with(game)
+}
+
 pub fn start_over() {
   if @played.is_empty() { return }
   @history.record(@played)

@@ -1,6 +1,7 @@
 import test_tabs { BrowserTab, becomes_true, css, open_blank_tab, wait }
 import ./player {
-  beat, chop, drawn_in_row, drawn_stars, open_stall, said, standing, sweep, wait_until, written,
+  beat, chop, drawn_in_row, drawn_stars, open_stall, said, said_after_thought, standing, sweep,
+  wait_until, written,
 }
 
 with test_tabs
@@ -144,4 +145,22 @@ test "taking a stroke out is no step for Back" {
   expect tab.is_visible("Low on gas") and written(tab) == "s32"
   tab.forward()
   expect tab.is_visible("Plain, for two") and written(tab) == "xE"
+}
+
+test "a hint doesn't say to undo when that would bring back a stroke that was taken out" {
+  set_time_limit(120s)
+  tab = open_stall("/?order=plain&strokes=xB-xA-xA-xA-xA-xA")
+  click_out(tab, 1)
+  tab.press("h")
+  expect said_after_thought(tab)
+    == "No quick finish from here. Take out the last 5 strokes and ask again."
+  tab.focus(beat(5))
+  for _ in 0..5 { tab.press("delete") }
+  tab.press("h")
+  expect said(tab) == "Try this: Chop column C."
+
+  // Undo can take off the strokes that have been played since.
+  for _ in 0..5 { chop(tab, "A") }
+  tab.press("h")
+  expect said_after_thought(tab) == "No quick finish from here. Undo 5 strokes and ask again."
 }

@@ -15,7 +15,7 @@ live message = if kitchen.is_served {
 } else if hand.aim is some(stroke) {
   advice.on_aim(kitchen.griddle, stroke)
 } else if hand.hint is some(hint) {
-  advice.on_hint(hint)
+  advice.on_hint(hint, count => kitchen.undo_takes_off(count))
 } else if hand.is_awaiting_hint {
   "The head cook is thinking…"
 } else if kitchen.played.is_empty() {
