@@ -23,10 +23,15 @@ pub view Help() {
       </p>
       <div class="rules">
         <Rules/>
+        <Rule title="Take a stroke out">
+          "Tap a stroke in the tally, under the buttons, and choose Take out. The game is then as if you'd played only the others. "
+          "It's free, it earns the stars if it serves the order, and Undo brings the stroke back."
+        </Rule>
         <DailyRules/>
         <Rule title="Keys">
           "Press A–E or 1–5 to aim a chop. Press it again to open the blades for a sweep onto that line, and again to open them wider. "
-          "Enter also plays a hinted stroke, and Escape puts the hint away."
+          "Enter also plays a hinted stroke, and Escape puts the hint away. "
+          "Tab to a stroke in the tally, and Delete or Backspace takes it out."
         </Rule>
         <shortcuts.Sheet commands={keys.listed}/>
       </div>
