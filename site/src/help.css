@@ -2,3 +2,4 @@
 .rules h3 { margin: 0 0 0.2rem; color: var(--turmeric) }
 p { color: var(--cream) }
 .rules p { margin: 0 }
+.whole-row { grid-column: 1 / -1 }

@@ -23,7 +23,7 @@ pub view Help() {
       </p>
       <div class="rules">
         <Rules/>
-        <Rule title="Take a stroke out">
+        <Rule title="Take a stroke out" class="whole-row">
           "Tap a stroke in the tally, under the buttons, and choose Take out. The game is then as if you'd played only the others. "
           "It's free, it earns the stars if it serves the order, and Undo brings the stroke back."
         </Rule>
@@ -69,6 +69,6 @@ view DailyRules() {
   </Rule>
 }
 
-view Rule(title: Str, children: view()) {
-  <div><h3>{title}</h3><p>children()</p></div>
+view Rule(title: Str, children: view(), ...div) {
+  <div ...><h3>{title}</h3><p>children()</p></div>
 }
