@@ -69,6 +69,4 @@ view DailyRules() {
   </Rule>
 }
 
-view Rule(title: Str, children: view(), ...div) {
-  <div ...><h3>{title}</h3><p>children()</p></div>
-}
+view Rule(title: Str, children: view(), ...div) {<div ...><h3>{title}</h3><p>children()</p></div>}
