@@ -1,5 +1,39 @@
 # Reviews
 
+## 8 January 2027, at 0323ceb
+
+This looked where the review below didn't. One bug was found, on a small phone that's held sideways. The double click in the menu, below, is still there.
+
+### Bug
+
+**On a small phone held sideways, the griddle doesn't fit the screen, and trying to scroll plays strokes.**
+
+- **Input.** On a touch screen of 667×375, such as an iPhone 8's or SE's, open `?order=egg`. No food is in view. Swipe up on the ticket, from (333, 150) to the top. Then swipe up again, from (333, 335) to (333, 60), to see the rest.
+- **Right answer.** The player can see all of the griddle, and can reach Undo without playing a stroke. The tickets ask that the page suit a phone, and a puzzle can't be planned on half its board. At 704×360 the griddle is 288 pixels high, and fits.
+- **What it did.** The griddle was 648 pixels high, so at most three of its five rows showed whole. The second swipe didn't scroll, and played `s12`, which counts against par. Another played it again. Undo was still some 360 pixels below the screen. Once the griddle fills the screen, only a strip of 10 pixels at each side scrolls the page.
+- **Also seen.** Swipes played strokes in the same way at 667×331, 640×360, 640×280 and 568×320. The griddle is too high at widths up to 703.
+
+### For the owner to decide
+
+README.md allows the first two, and doesn't mention the others.
+
+1. **A link's notice hides the buttons on a phone.** At 390×664, 375×667 and 360×640, `?order=carrot&strokes=sB1-sC2-s2` puts its notice over Undo, Start over and Hint until it's dismissed or the page is scrolled. The notice also stays when another order is opened, where "2 strokes were kept" no longer applies. Should it go when the order changes, or sit elsewhere?
+2. **A pinch on the griddle plays a sweep.** At 390×664 on `?order=special`, spreading two fingers from C3 didn't zoom, and played `sB1`. Should a pinch play nothing?
+3. **A link whose `&` has become `&amp;` loses its strokes with no notice.** `?order=egg&amp;strokes=sC2` opens Egg kottu untouched. An earlier ticket said that a link never loses a stroke without telling. Does that cover this?
+4. **A hint waits as long as a stalled connection does.** With the worker's file held up for 45 seconds, H on `?order=special&strokes=s32` said "The head cook is thinking…" for all of them. When the file was missing, the hint came at once. Should she give up on the worker after a few seconds?
+
+### What was tried
+
+All but the first was on the built page in Chromium, with a mouse, keys and an emulated touch screen. No real phone was used, and nobody listened.
+
+- A separately written search of every shorter game, on the twelve and all 1,099 lines of the book. None beats its par. It did find each of 28 pars that were raised by one to check it.
+- Hints on 746 random games of weekend orders, of which the slowest took half a second, and 25 hints asked for and dropped in a row.
+- The sound's real samples through 13 replays, Stop and a frozen tab. Nothing clipped, the tally kept the beat, and memory barely grew.
+- Ten years of scores and counted days, whose totals were right, and saved text that was cut short. Today's date in four more time zones, including a change of the clocks at midnight.
+- The calendar's keys over a leap day, at both its ends and through a month's last midnight.
+- Back with the menu open, after a reload and from another page, 330 Undos on a held key, and 14 more odd links.
+- Slashes, wobbles, two fingers, both mouse buttons, Caps Lock, the number pad, and French and Russian keys. The letter keys do nothing in a Russian layout. Double clicks on Close and Next order, taps outside a dialog, and forced colors.
+
 ## 8 January 2027, at d77c459
 
 One small bug was found, in the menu. None was found in the rules, the scores or taking a stroke out.
