@@ -1,17 +1,10 @@
 import sim { always }
 import test_tabs { BrowserTab, css, wait }
 import ./player {
-  chop, hold, locate, open_stall, point, said, said_after_thought, thinking, untouched,
+  chop, hold, locate, open_stall, point, said, said_after_thought, thinking, touch, untouched,
 }
 
 with test_tabs
-
-fn touch(tab: BrowserTab, from: Str, to: Str) {
-  (x, y) = locate(tab, from)
-  tab.finger_down(css("#griddle"), x, y)
-  (to_x, to_y) = locate(tab, to)
-  tab.finger_move(css("#griddle"), to_x, to_y)
-}
 
 test "a touch that's interrupted plays nothing, and the next one plays as usual" {
   (from, to, aimed) = each(("A", "A", "Chop column A"), ("C3", "C1", "Sweep rows 1–3 onto 1"))

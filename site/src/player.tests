@@ -12,6 +12,20 @@ pub fn open_stall(address: Str = "/", browser: Str = "tab") -> BrowserTab {
   tab
 }
 
+pub fn open_on_screen(
+  width: Int,
+  height: Int,
+  address: Str,
+  has_mouse: Bool = false,
+) -> BrowserTab {
+  tab = open_blank_tab()
+  if not has_mouse { tab.add_touch_screen() }
+  tab.set_frame_rate(4)
+  tab.resize(width, height)
+  tab.visit(address)
+  tab
+}
+
 // Where a place is on the canvas. A place is a square such as "C3", or a rim mark such as "C".
 pub fn locate(tab: BrowserTab, place: Str) -> (F64, F64) {
   scale = tab.bounding_box(css("#griddle")).width / 728.0
@@ -37,6 +51,22 @@ pub fn sweep(tab: BrowserTab, from: Str, to: Str) {
 }
 
 pub fn chop(tab: BrowserTab, mark: Str) { sweep(tab, mark, mark) }
+
+// Puts a finger on one place and slides it to another, without lifting it.
+pub fn touch(tab: BrowserTab, from: Str, to: Str) {
+  (x, y) = locate(tab, from)
+  tab.finger_down(css("#griddle"), x, y)
+  (to_x, to_y) = locate(tab, to)
+  tab.finger_move(css("#griddle"), to_x, to_y)
+}
+
+pub fn is_all_in_view(tab: BrowserTab, target: Str, width: Int, height: Int) -> Bool {
+  box = tab.bounding_box(target)
+  box.x >= 0.0
+    and box.x + box.width <= F64(width)
+    and box.y >= 0.0
+    and box.y + box.height <= F64(height)
+}
 
 pub fn said(tab: BrowserTab) -> Text { tab.texts(css(".advice")).join("") }
 

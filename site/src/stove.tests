@@ -1,5 +1,5 @@
-import test_tabs { BoundingBox, BrowserTab, css, open_blank_tab, wait }
-import ./player { beat, open_stall }
+import test_tabs { BoundingBox, BrowserTab, css, wait }
+import ./player { beat, is_all_in_view, open_on_screen, open_stall, touch, written }
 
 with test_tabs
 
@@ -73,11 +73,7 @@ test "the offer is all on the screen and clear of the buttons, and taking it doe
     ("plain&strokes={"sC2-".repeat(199)}xA", 100),
   )
 
-  tab = open_blank_tab()
-  if width < 1000 { tab.add_touch_screen() }
-  tab.set_frame_rate(4)
-  tab.resize(width, height)
-  tab.visit("/?order={game}")
+  tab = open_on_screen(width, height, "/?order={game}", has_mouse: width >= 1000)
   tab.hover(beat(number))
   wait(250ms)
   first = places(tab)
@@ -96,4 +92,40 @@ test "the offer is all on the screen and clear of the buttons, and taking it doe
   tab.click("Take out")
   wait(500ms)
   expect not tab.address().ends_with(game) and places(tab) == first
+}
+
+test "the griddle fits a small phone that's held sideways, and a narrow window" {
+  set_time_limit(120s)
+  (width, height) = each((667, 375), (640, 280), (568, 320), (703, 360), (844, 280), (683, 657))
+  tab = open_on_screen(width, height, "/?order=egg", has_mouse: height == 657)
+  griddle = tab.bounding_box(css("#griddle"))
+  expect griddle.width == griddle.height and griddle.height <= F64(height)
+  expect not tab.overflows_horizontally(css("html"))
+}
+
+// Swipes along the screen's left edge, from one height on the screen to another.
+fn swipe_at_edge(tab: BrowserTab, from: F64, to: F64) {
+  top = tab.bounding_box(css(".stall")).y
+  tab.finger_down(css(".stall"), 40.0, from - top)
+  tab.finger_move(css(".stall"), 40.0, to - top)
+  tab.finger_up()
+  wait(250ms)
+}
+
+test "a phone that's held sideways scrolls beside the griddle, and plays on it" {
+  set_time_limit(120s)
+  tab = open_on_screen(667, 375, "/?order=egg")
+  swipe_at_edge(tab, 200.0, 60.0)
+  expect is_all_in_view(tab, css("#griddle"), 667, 375)
+  expect tab.bounding_box(css("#griddle")).x >= 44.0 and not is_all_in_view(tab, "Undo", 667, 375)
+  swipe_at_edge(tab, 300.0, 150.0)
+  expect is_all_in_view(tab, "Undo", 667, 375) and written(tab) == ""
+  swipe_at_edge(tab, 150.0, 300.0)
+  for (from, to) in [("A3", "C3"), ("C", "C")] {
+    touch(tab, from, to)
+    tab.finger_up()
+  }
+
+  tab.resize(375, 667)
+  expect written(tab) == "sC2-xC" and tab.is_visible("Next order")
 }
