@@ -129,3 +129,35 @@ test "a phone that's held sideways scrolls beside the griddle, and plays on it" 
   tab.resize(375, 667)
   expect written(tab) == "sC2-xC" and tab.is_visible("Next order")
 }
+
+// These lie on both sides of each width at which the layout changes, and some make a square.
+const widths = [320, 360, 400, 480, 568, 667, 703, 704, 844, 1055, 1056, 1920]
+const heights = [280, 320, 360, 400, 480, 657, 740, 1080]
+
+test "on any screen the whole griddle fits, and leaves a finger room to scroll" {
+  set_time_limit(120s)
+  width = widths[each(0..widths.size)]
+  tab = open_on_screen(width, 800, "/?order=special")
+  for height in heights {
+    tab.resize(width, height)
+    griddle = tab.bounding_box(css("#griddle"))
+    expect (height, griddle.width) == (height, griddle.height)
+    expect 200.0 <= griddle.height <= F64(height) and not tab.overflows_horizontally(css("html"))
+
+    // However it's scrolled, half of the spare height is above or below the griddle.
+    beside = max(griddle.x, F64(width) - griddle.x - griddle.width)
+    expect max(beside, (F64(height) - griddle.height) / 2.0) >= 44.0
+  }
+}
+
+test "the griddle is as wide as an upright phone, and as large as a laptop has room for" {
+  set_time_limit(120s)
+  tab = open_on_screen(390, 664, "/")
+  for (width, height, side) in [
+    (320, 454, 301), (360, 560, 341), (375, 553, 356), (390, 664, 371), (430, 932, 411),
+    (1280, 800, 592), (1366, 657, 449), (1920, 1080, 832),
+  ] {
+    tab.resize(width, height)
+    expect (width, tab.bounding_box(css("#griddle")).width.round()) == (width, F64(side))
+  }
+}
