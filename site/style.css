@@ -12,6 +12,7 @@
   --cooked: #74d68f;
   --burned: #ff7a6b;
   --line: rgb(255 225 180 / 0.14);
+  --finger: 44px;
   --board: clamp(22rem, min(100dvh - 13rem, 100vw - 41rem), 52rem);
 }
 
@@ -56,6 +57,8 @@ h1 span { color: var(--turmeric); white-space: nowrap }
 canvas {
   display: block;
   width: 100%;
+  max-width: calc(100svh - 1rem);
+  margin-inline: auto;
   aspect-ratio: 1;
   border-radius: 4.7%;
   box-shadow: 0 1rem 3rem rgb(0 0 0 / 0.6);
@@ -90,4 +93,7 @@ dialog { width: min(46rem, 100vw - 1.5rem); max-width: none; background: #211813
   .stall > main { padding: 0.35rem 0.6rem }
 
   .stall > main { grid-template: "heading heading" "stove stove" "recipe checks" "heaps heaps" / minmax(0, 1.1fr) minmax(0, 1fr); gap: 0.7rem 0.5rem; align-items: stretch }
+
+  /* A finger on the griddle can't scroll, so there's room for one above or below it, or else beside it. */
+  canvas { width: clamp(min(18rem, 100% - 2 * var(--finger)), 100svh - 2 * var(--finger), 100%) }
 }
