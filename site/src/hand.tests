@@ -1,7 +1,8 @@
 import sim { always }
 import test_tabs { BrowserTab, css, wait }
 import ./player {
-  chop, hold, locate, open_stall, point, said, said_after_thought, thinking, touch, untouched,
+  chop, hold, locate, open_stall, point, said, said_after_thought, sweep, thinking, touch,
+  untouched,
 }
 
 with test_tabs
@@ -36,6 +37,20 @@ test "a drag that's let go off the griddle plays nothing" {
   tab.point_at(css("#griddle"), x + 150.0, y)
   tab.pointer_up()
   expect said(tab) == untouched and tab.count(css(".beat")) == 0
+}
+
+test "scrolling the griddle under a button that's held plays nothing, and the next drag plays" {
+  set_time_limit(120s)
+  place = each("C1", "C", "1")
+  tab = open_stall("/?order=egg")
+  tab.resize(1280, 400)
+  hold(tab, place, place)
+  tab.press("down")
+  wait(500ms)
+  tab.pointer_up()
+  expect tab.bounding_box(css("h1")).y < 0.0 and tab.count(css(".beat")) == 0
+  sweep(tab, "A3", "C3")
+  expect tab.count(css(".beat")) == 1
 }
 
 test "a pointer that leaves the griddle takes its aim with it" {
