@@ -7,7 +7,7 @@ import ./kitchen
 import ./layout { Point, size }
 import ./strokes { Stroke }
 
-data Grip { pointer: Int, from: Point }
+data Grip { pointer: Int, from: Point, griddle_top: F64 }
 
 var grip: Grip? = none
 var pointed: Stroke? = none
@@ -52,16 +52,20 @@ fn point_of(event: PointerEvent) -> Point {
   Point { x: event.x * size / event.width, y: event.y * size / event.height }
 }
 
+fn griddle_top(event: PointerEvent) -> F64 { event.client_y - event.y }
+
 pub fn press(event: PointerEvent) {
   if event.button != 0 or is_other_finger(event) { return }
   @keyed = none
-  @grip = Grip { pointer: event.id, from: point_of(event) }
+  @grip = Grip { pointer: event.id, from: point_of(event), griddle_top: griddle_top(event) }
   follow(event)
 }
 
 pub fn follow(event: PointerEvent) {
   if is_other_finger(event) { return }
   @pointed = match @grip {
+    // Scrolling moves the griddle under the pointer, which would look like a drag.
+    some(held) if (griddle_top(event) - held.griddle_top).abs() > 1.0 => none
     some(held) => gestures.stroke_between(held.from, point_of(event))
     none => gestures.chop_at(point_of(event))
   }
