@@ -1,5 +1,7 @@
 import test_tabs { BrowserTab, css, open_blank_tab, role, wait }
-import ./player { beat, chop, open_stall, said, said_after_thought, thinking, untouched, written }
+import ./player {
+  beat, chop, open_stall, point, said, said_after_thought, thinking, untouched, written,
+}
 
 with test_tabs
 
@@ -172,4 +174,27 @@ test "the keys go on working once the only stroke has been taken out by the mous
   tab.click("Take out")
   for key in ["b", "enter"] { tab.press(key) }
   expect written(tab) == "xB"
+}
+
+test "Enter on Take out takes the stroke out, though another is hinted or under the mouse" {
+  set_time_limit(120s)
+  is_hinted = each(true, false)
+  tab = open_stall("/?order=egg&strokes=sC2")
+  if is_hinted { tab.press("h") }
+  tab.click(beat(1))
+  if not is_hinted { point(tab, "C") }
+  for key in ["tab", "enter"] { tab.press(key) }
+  expect written(tab) == "" and said(tab) == untouched and tab.stored(:local, "scores") is none
+  tab.click("Undo")
+  expect written(tab) == "sC2"
+}
+
+test "Enter on the offer's stroke puts the offer away, and leaves the hint for a second press" {
+  tab = open_stall("/?order=egg&strokes=sC2")
+  tab.press("h")
+  tab.click(beat(1))
+  tab.press("enter")
+  expect offer(tab) == "" and written(tab) == "sC2"
+  tab.press("enter")
+  expect written(tab) == "sC2-xC" and tab.is_visible("Next order")
 }
