@@ -198,3 +198,42 @@ test "Enter on the offer's stroke puts the offer away, and leaves the hint for a
   tab.press("enter")
   expect written(tab) == "sC2-xC" and tab.is_visible("Next order")
 }
+
+test "while the offer is open, Enter presses the button that has the focus, whatever is aimed" {
+  set_time_limit(120s)
+  aimed_by = each("h", "b", "mouse")
+  tab = open_stall()
+  for (button, game, offered) in [
+    ("Take out", "xE", ""),
+    (beat(1), "sC2-xE", ""),
+    (beat(2), "sC2-xE", "Stroke 2: Chop column E Take out"),
+    ("Undo", "sC2", ""),
+    ("Start over", "", ""),
+    ("Hint", "sC2-xE", ""),
+    ("Menu", "sC2-xE", ""),
+  ] {
+    tab.visit("/?order=egg&strokes=sC2-xE")
+    if aimed_by != "mouse" { tab.press(aimed_by) }
+    _ = said_after_thought(tab)
+    tab.click(beat(1))
+    if aimed_by == "mouse" { point(tab, "B") }
+    expect said(tab).contains("Chop ")
+    tab.press_in(button, "enter")
+    expect (button, written(tab), offer(tab)) == (button, game, offered)
+  }
+}
+
+test "an Enter that's held after it has pressed a button doesn't go on to play the hint" {
+  set_time_limit(120s)
+  (opener, button) = each((beat(1), beat(1)), ("Menu", css(".dish.current")))
+  tab = open_stall("/?order=egg&strokes=sC2")
+  tab.press("h")
+  tab.click(opener)
+  tab.focus(button)
+  tab.key_down("enter")
+  for _ in 0..3 { tab.key_repeat("enter") }
+  tab.key_up("enter")
+  expect written(tab) == "sC2"
+  tab.press("enter")
+  expect written(tab) == "sC2-xC"
+}
