@@ -24,15 +24,18 @@ pub const listed: List<Command<Wish>> = [
 
 var listener = shortcuts.Listener()
 
-// Unless the blades hover over a stroke, Enter is left for the button that has the focus.
+// Enter is left for the button that has the focus, unless the blades hover and there's no offer.
 live commands = aiming + listed.filter(command => match command.id {
-  :strike => hand.poised is not none
+  :strike => hand.poised is not none and tally.offered is none
   :cancel => hand.can_put_down or tally.offered is not none
   else => true
 })
 
 pub fn press(event: KeyEvent) {
   wish = @listener.press(event, @commands) else return
+
+  // An Enter that's still held may have been meant for a button in the offer or the menu.
+  if wish == :strike and event.repeat { return }
 
   // The offer may be covering the advice, so any wish puts it away. Escape then does nothing more.
   if tally.offered is not none {
