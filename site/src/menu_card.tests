@@ -2,7 +2,9 @@ import clock { FakeClock }
 import test_tabs { BrowserTab, css, open_blank_tab, wait }
 import ./helpers { dated }
 import ./notation { write_strokes }
-import ./player { chop, open_stall, play_hints, said, standing, sweep, wait_until }
+import ./player {
+  chop, open_on_screen, open_stall, play_hints, point, said, standing, sweep, wait_until,
+}
 
 with test_tabs
 
@@ -157,4 +159,29 @@ test "a clock that's set before 2027 leaves just the twelve" with Clock = FakeCl
   tab = open_stall()
   tab.click("Menu")
   expect tab.is_visible("Daily orders begin on 1 January 2027.") and tab.count(css(".dish")) == 12
+}
+
+test "a double click on an order opens it untouched, and a click a second later chops" {
+  set_time_limit(120s)
+  tab = open_on_screen(1366, 657, "/?order=special", has_mouse: true)
+  tab.click("Menu")
+  tab.double_click(css(".dish:nth-child(2)"))
+  expect tab.address() == "/?order=egg&strokes="
+  wait(1s)
+  chop(tab, "C")
+  expect tab.address() == "/?order=egg&strokes=xC"
+}
+
+test "a double click in the menu doesn't chop on the rim behind it, but one on the rim chops twice" {
+  set_time_limit(120s)
+  (button, y, order) = each((".today", 159.0, "2027-03-01"), (".dish:first-child", 495.0, "plain"))
+  tab = open_stall("/?order=special")
+  tab.click("Menu")
+  box = tab.bounding_box(css(button))
+  tab.point_at(css(button), 354.0 - box.x, y - box.y)
+  tab.double_click(css(button))
+  expect tab.address() == "/?order={order}&strokes="
+  point(tab, "A")
+  tab.double_click(css("#griddle"))
+  expect tab.address() == "/?order={order}&strokes=xA-xA"
 }
