@@ -60,6 +60,27 @@ pub fn touch(tab: BrowserTab, from: Str, to: Str) {
   tab.finger_move(css("#griddle"), to_x, to_y)
 }
 
+// Clicks or taps a point of the screen, whatever is there.
+fn press_at(tab: BrowserTab, x: F64, y: F64, has_mouse: Bool) {
+  front = css(if tab.count(css("dialog")) > 0 { "dialog" } else { ".stall" })
+  box = tab.bounding_box(front)
+  if has_mouse {
+    tab.point_at(front, x - box.x, y - box.y)
+    tab.pointer_down()
+    tab.pointer_up()
+  } else {
+    tab.finger_down(front, x - box.x, y - box.y)
+    tab.finger_up()
+  }
+}
+
+// A slow double click or tap, whose second press is a little off the first.
+pub fn press_twice_at(tab: BrowserTab, x: F64, y: F64, has_mouse: Bool = false) {
+  press_at(tab, x, y, has_mouse)
+  wait(500ms)
+  press_at(tab, x + 3.0, y, has_mouse)
+}
+
 pub fn is_all_in_view(tab: BrowserTab, target: Str, width: Int, height: Int) -> Bool {
   box = tab.bounding_box(target)
   box.x >= 0.0
