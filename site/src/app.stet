@@ -2,6 +2,7 @@ import browser
 import icons { Icon }
 import widgets/toasts
 import widgets/tooltips
+import ./click_shield { ClickShield }
 import ./hand
 import ./heap_list { HeapList }
 import ./help { Help }
@@ -69,6 +70,7 @@ view Page() {
       <Stove/>
       <HeapList/>
     </main>
+    <ClickShield/>
     <toasts.ToastList/>
     <tooltips.Tooltips popup_class="tip"/>
   </div>

@@ -1,5 +1,6 @@
 // The stroke that's being lined up, and hasn't been played yet.
 import worker
+import ./click_shield
 import ./gestures
 import ./grid { Line }
 import ./hints { Hint }
@@ -55,7 +56,7 @@ fn point_of(event: PointerEvent) -> Point {
 fn griddle_top(event: PointerEvent) -> F64 { event.client_y - event.y }
 
 pub fn press(event: PointerEvent) {
-  if event.button != 0 or is_other_finger(event) { return }
+  if event.button != 0 or is_other_finger(event) or click_shield.stops(event) { return }
   @keyed = none
   @grip = Grip { pointer: event.id, from: point_of(event), griddle_top: griddle_top(event) }
   follow(event)

@@ -2,6 +2,7 @@
 import icons { Icon }
 import widgets/dialog
 import widgets/shortcuts
+import ./click_shield
 import ./keys
 
 pub view Help() {
@@ -11,7 +12,11 @@ pub view Help() {
     <Icon name={icons.circle_question_mark}/>
   </button>
   if @is_open {
-    <dialog.Dialog aria-label="How to make kottu" on.close={@is_open = false}>
+    <dialog.Dialog
+      aria-label="How to make kottu"
+      on.close={@is_open = false}
+      on.click={click_shield.raise(event)}
+    >
       <header class="dialog-top">
         <h2>"How to make kottu"</h2>
         <button class="ghost icon" aria-label="Close" on.click={@is_open = false}>

@@ -2,6 +2,7 @@
 import icons { Icon }
 import widgets/dialog
 import ./choices { Choice }
+import ./click_shield
 import ./daily
 import ./days { Day }
 import ./kitchen
@@ -18,6 +19,7 @@ pub fn open() { @is_open = true }
 
 fn choose(choice: Choice) {
   if choice != kitchen.choice { kitchen.open_order(choice) }
+  click_shield.cover_buttons()
   @is_open = false
 }
 
@@ -28,7 +30,11 @@ pub view MenuCard() {
     <span class="total">"★ {@stars}"</span>
   </button>
   if @is_open {
-    <dialog.Dialog aria-label="Tonight's orders" on.close={@is_open = false}>
+    <dialog.Dialog
+      aria-label="Tonight's orders"
+      on.close={@is_open = false}
+      on.click={click_shield.raise(event)}
+    >
       <header class="dialog-top">
         <h2>"Tonight's orders"</h2>
         <button class="ghost icon" aria-label="Close" on.click={@is_open = false}>

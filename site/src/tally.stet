@@ -2,6 +2,7 @@
 import browser
 import icons { Icon }
 import widgets/floating
+import ./click_shield
 import ./kitchen
 import ./stage
 import ./strokes { Stroke }
@@ -74,7 +75,15 @@ view Offer(number: Int, stroke: Stroke, on.accept) {
   >
     <div class="offer" role="group" aria-labelledby="offered-stroke">
       <span id="offered-stroke"><b>"Stroke {number}: "</b>{stroke.describe()}</span>
-      <button class="primary" on.click={on.accept()}><Icon name={icons.eraser}/>"Take out"</button>
+      <button
+        class="primary"
+        on.click={
+          click_shield.raise(event)
+          on.accept()
+        }
+      >
+        <Icon name={icons.eraser}/>"Take out"
+      </button>
     </div>
   </floating.Panel>
 }
