@@ -235,3 +235,22 @@ test "Challenge says so when the clipboard refuses it" with Copier = RefusingCop
   tab.click("Challenge")
   expect notices(tab) == ["The challenge couldn't be copied."]
 }
+
+test "a link whose & was written as &amp; opens its game" {
+  set_time_limit(120s)
+  tab = open_stall()
+  for (link, game, notice) in [
+    ("egg&amp;strokes=sC2", "egg&strokes=sC2", ""),
+    ("egg&strokes=sC2&fbclid=abc", "egg&strokes=sC2", ""),
+    ("egg&amp;amp;strokes=sC2-xC", "egg&strokes=sC2-xC", ""),
+    (
+      "carrot&amp;strokes=sB1-sC2-s2",
+      "carrot&strokes=sB1-sC2",
+      "That link was damaged. 2 strokes were kept.",
+    ),
+  ] {
+    tab.visit("/?order={link}")
+    expect (tab.address(), notices(tab).join("")) == ("/?order={game}", notice)
+    expect tab.is_visible("Replay") == game.ends_with("xC") and tab.stored(:local, "scores") is none
+  }
+}
