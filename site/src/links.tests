@@ -254,3 +254,27 @@ test "a link whose & was written as &amp; opens its game" {
     expect tab.is_visible("Replay") == game.ends_with("xC") and tab.stored(:local, "scores") is none
   }
 }
+
+test "a link opens the same however its &s are escaped, and whatever unknown parts it has" {
+  set_time_limit(120s)
+  (order, strokes, game, notice_count) = each(
+    ("egg).", "sC2%2DxC.", "egg&strokes=sC2-xC", 0),
+    ("today", "xA-zz", "2027-03-01&strokes=xA", 1),
+    ("2027-03-09", "xA", "plain&strokes=", 1),
+  )
+
+  tab = open_stall()
+  for escapes in [0, 1, 3] {
+    between = "&{"amp;".repeat(escapes)}"
+    for parts in [
+      ["order={order}", "strokes={strokes}"],
+      ["strokes={strokes}", "order={order}", ""],
+      ["from=mail", "order={order}", "ramp;strokes=xE", "strokes={strokes}", "strokes=xB"],
+      ["amp;order=low", "order={order}", "", "strokes={strokes}#top", "order=low"],
+    ] {
+      link = "/?{parts.join(between)}"
+      tab.visit(link)
+      expect (link, tab.address(), notices(tab).size) == (link, "/?order={game}", notice_count)
+    }
+  }
+}
