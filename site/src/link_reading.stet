@@ -1,6 +1,7 @@
 // Reads the game in a link, which may have been cut short or had something left on its end.
 import time { Date }
 import unicode
+import url
 import ./choices { Choice }
 import ./days { Day }
 import ./notation { write_stroke }
@@ -10,6 +11,24 @@ import ./strokes { Stroke }
 pub type Damage = unknown_order | not_ready | unreadable_stroke
 
 pub data Link { choice: Choice? = none, played: List<Stroke> = [], damage: Damage? = none }
+
+// The value that an address's query gives a name, which is empty if it gives none.
+pub fn parameter(address: Str, name: Str) -> Text {
+  query = address.cut('#').0.cut('?').1 else ""
+  url.find_param(with_plain_ampersands(query), name) else ""
+}
+
+// Some mail and forums write & as &amp;, and may do that again to the result.
+fn with_plain_ampersands(query: Str) -> Text {
+  var plain = "", rest = query
+  while rest.cut('&') is (part, some(after)) {
+    plain.add("{part}&")
+    rest = after
+    while rest.strip_prefix("amp;") is some(unescaped) { rest = unescaped }
+  }
+
+  plain + rest
+}
 
 // A chat app may take the punctuation that follows a link to be part of it.
 fn without_ending(text: Str) -> Str {

@@ -34,3 +34,7 @@ test opened_by {
 test "there's no order for today on a clock that's set before 2027" {
   expect read_link("today", "", Date { year: 2026, month: 12, day: 31 }).damage == :unknown_order
 }
+
+test "a link is read whole, however many times its & was escaped" {
+  expect parameter("/?order=egg&{"amp;".repeat(100_000)}strokes=sC2", "strokes") == "sC2"
+}

@@ -15,9 +15,9 @@ pub var opened = link_reading.read_link(order_name(), written_strokes(), wall_cl
 // The order whose game the address holds, once it holds one.
 var addressed: Choice? = none
 
-fn order_name() -> Text { router.query("order") else "" }
+fn order_name() -> Text { link_reading.parameter(router.url, "order") }
 
-fn written_strokes() -> Text { router.query("strokes") else "" }
+fn written_strokes() -> Text { link_reading.parameter(router.url, "strokes") }
 
 // The notice stays until it's dismissed, since a link is often opened in a tab that's read later.
 task tell_of_damage {
