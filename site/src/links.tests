@@ -1,5 +1,7 @@
 import test_tabs { BrowserTab, css, role, wait }
-import ./player { chop, notices, open_stall, play_hints, said, sweep }
+import ./player {
+  chop, is_all_in_view, notices, open_on_screen, open_stall, play_hints, said, sweep, written,
+}
 
 with test_tabs
 
@@ -277,4 +279,39 @@ test "a link opens the same however its &s are escaped, and whatever unknown par
       expect (link, tab.address(), notices(tab).size) == (link, "/?order={game}", notice_count)
     }
   }
+}
+
+// The notice is all on the screen, and over no other button and none of the griddle.
+fn expect_notice_in_the_clear(tab: BrowserTab, width: Int, height: Int) {
+  notice = css("[data-kind]")
+  box = tab.bounding_box(notice)
+  others = tab.bounding_boxes(css("#griddle, button:not([data-kind] *)"))
+  expect (width, height, others.count(other => other.overlaps(box))) == (width, height, 0)
+  expect is_all_in_view(tab, notice, width, height) and not tab.overflows_horizontally(notice)
+}
+
+test "a damaged link's notice covers nothing, and stays until another order opens" {
+  set_time_limit(120s)
+  (width, height) = each((390, 664), (360, 640), (667, 375), (1280, 800))
+  tab = open_on_screen(width, height, "/?order=carrot&strokes=sB1-sC2-s2", has_mouse: width > 1000)
+  expect_notice_in_the_clear(tab, width, height)
+  tab.click("Undo")
+  expect written(tab) == "sB1" and notices(tab) == ["That link was damaged. 2 strokes were kept."]
+  tab.click("Menu")
+  tab.click(css(".dish:first-child"))
+  expect game_shown(tab) == "Plain, for two" and notices(tab).is_empty()
+  tab.back()
+  expect game_shown(tab) == "Carrots first B" and notices(tab).is_empty()
+}
+
+test "the notice that an order isn't ready goes with the order that opened in its place" {
+  set_time_limit(120s)
+  tab = open_on_screen(360, 640, "/?order=2027-03-09")
+  expect game_shown(tab) == "Plain, for two"
+  expect notices(tab) == ["That link's order isn't ready yet, so here's another."]
+  chop(tab, "C")
+  tab.press_in("Next order", "enter")
+  expect game_shown(tab) == "Egg kottu" and notices(tab).is_empty()
+  tab.visit("/?order=2027-03-09")
+  expect_notice_in_the_clear(tab, 360, 640)
 }
