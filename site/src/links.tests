@@ -1,6 +1,6 @@
 import test_tabs { BrowserTab, css, role, wait }
 import ./player {
-  chop, is_all_in_view, notices, open_on_screen, open_stall, play_hints, said, sweep, written,
+  beat, chop, is_all_in_view, notices, open_on_screen, open_stall, play_hints, said, sweep, written,
 }
 
 with test_tabs
@@ -314,4 +314,35 @@ test "the notice that an order isn't ready goes with the order that opened in it
   expect game_shown(tab) == "Egg kottu" and notices(tab).is_empty()
   tab.visit("/?order=2027-03-09")
   expect_notice_in_the_clear(tab, 360, 640)
+}
+
+// There's one for each notice.
+const bad_links = ["plain&strokes=xA-zz", "rice", "2027-03-09"]
+
+test "each notice is in view and covers nothing, on any screen" {
+  set_time_limit(120s)
+  tab = open_on_screen(320, 280, "/?order={bad_links[each(0..bad_links.size)]}")
+  for width in [320, 390, 568, 703, 704, 1055, 1056, 1920] {
+    for height in [280, 375, 664, 1080] {
+      tab.resize(width, height)
+      expect_notice_in_the_clear(tab, width, height)
+    }
+  }
+}
+
+test "each notice outlasts any play on its order, and goes however another is opened" {
+  set_time_limit(120s)
+  link = bad_links[each(0..bad_links.size)]
+  opener = each("Next order", css(".today"), css("#day-1"), css(".dish:last-child"))
+  tab = open_stall("/?order={link}")
+  told = notices(tab)
+  for key in ["r", "b", "enter", "z", "b", "enter", "c", "enter"] { tab.press(key) }
+  tab.press_in(beat(1), "delete")
+  for target in ["Menu", css(".dish.current")] { tab.press_in(target, "enter") }
+  expect written(tab) == "xC" and told.size == 1 and notices(tab) == told
+  if opener != "Next order" { tab.click("Menu") }
+  tab.click(opener)
+  expect not tab.is_visible("Plain, for two") and notices(tab).is_empty()
+  tab.back()
+  expect tab.is_visible("Plain, for two") and notices(tab).is_empty()
 }
