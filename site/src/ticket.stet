@@ -3,6 +3,7 @@ import icons { Icon }
 import ./days
 import ./food { Ingredient }
 import ./kitchen
+import ./links
 import ./meter { Swatch }
 import ./orders { menu }
 import ./servings
@@ -19,6 +20,7 @@ fn cooking_time(ingredient: Ingredient) -> Text {
 pub view Ticket() {
   <section class="ticket" aria-label="Order">
     <div class="paper heading">
+      <LinkNotice/>
       match kitchen.choice {
         :listed(index) => <small>"Order {index + 1} of {menu.size}"</small>
         :daily(day) => <small class="dated">{days.with_weekday(day)}</small>
@@ -40,6 +42,18 @@ pub view Ticket() {
     </div>
     <Checks/>
   </section>
+}
+
+// It takes up room of its own, where a toast would cover the buttons or the griddle.
+view LinkNotice() {
+  if links.open_notice is some(words) {
+    <div class="notice" role="alert" data-kind="warning">
+      <p>{words}</p>
+      <button class="ghost icon" aria-label="Dismiss" on.click={links.dismiss_notice()}>
+        <Icon name={icons.x}/>
+      </button>
+    </div>
+  }
 }
 
 view Checks() {
