@@ -346,3 +346,10 @@ test "each notice outlasts any play on its order, and goes however another is op
   tab.back()
   expect tab.is_visible("Plain, for two") and notices(tab).is_empty()
 }
+
+test "a notice is in view even if its link's fragment names something further down" {
+  set_time_limit(120s)
+  tab = open_on_screen(390, 664, "/?order=carrot&strokes=sB1-zz#{each("griddle", "stroke-0")}")
+  wait(1s)
+  expect_notice_in_the_clear(tab, 390, 664)
+}
