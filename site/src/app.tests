@@ -1,7 +1,7 @@
 import test_tabs { css, wait }
 import ./player {
   chop, color_of, drawn_in_row, hold, locate, open_stall, point, said, said_after_thought, sweep,
-  untouched,
+  untouched, written,
 }
 
 with test_tabs
@@ -103,4 +103,14 @@ test "the help explains how to take a stroke out" {
   tab = open_stall()
   tab.click("How to play")
   expect tab.is_visible("Take a stroke out") and tab.has_text(css(".rules"), "Delete or Backspace")
+}
+
+test "each dialog has its name, and Close or Escape shuts it and gives the focus back" {
+  set_time_limit(120s)
+  (opener, name) = each(("How to play", "How to make kottu"), ("Menu", "Tonight's orders"))
+  tab = open_stall("/?order=egg&strokes=sC2")
+  tab.click(opener)
+  expect tab.name_of(css("dialog")) == name and tab.texts(css("dialog h2")) == [name]
+  if each(true, false) { tab.click("Close") } else { tab.press("escape") }
+  expect tab.count(css("dialog")) == 0 and tab.is_focused(opener) and written(tab) == "sC2"
 }

@@ -1,8 +1,8 @@
 import sim { always }
 import test_tabs { BrowserTab, css, wait }
 import ./player {
-  chop, hold, locate, open_stall, point, said, said_after_thought, sweep, thinking, touch,
-  untouched,
+  chop, hold, locate, open_on_screen, open_stall, point, said, said_after_thought, sweep, thinking,
+  touch, untouched, written,
 }
 
 with test_tabs
@@ -132,4 +132,19 @@ test "a hint that comes during a drag leaves the drag alone" {
   expect said(tab) == "Sweep rows 1–3 onto 1"
   tab.pointer_up()
   expect tab.texts(css(".beat")) == ["B", "1"]
+}
+
+test "a pinch plays the first finger's sweep, once that finger lifts" {
+  set_time_limit(120s)
+  tab = open_on_screen(390, 664, "/?order=special")
+  (x, y) = locate(tab, "C3")
+  for finger in 1..=2 { tab.finger_down(css("#griddle"), x, y, finger: finger) }
+  for (finger, place) in [(1, "B3"), (2, "E3")] {
+    tab.finger_move(css("#griddle"), locate(tab, place).0, y, finger: finger)
+  }
+
+  tab.finger_up(finger: 2)
+  expect written(tab) == ""
+  tab.finger_up(finger: 1)
+  expect written(tab) == "sB1"
 }

@@ -1,6 +1,8 @@
 import test_tabs { BrowserTab, css, wait }
 import ./orders { menu }
-import ./player { chop, hold, open_stall, point, said, said_after_thought, thinking, untouched }
+import ./player {
+  chop, hold, open_stall, point, said, said_after_thought, thinking, untouched, written,
+}
 
 with test_tabs
 
@@ -185,4 +187,18 @@ test "a drag that comes to nothing doesn't play the hinted stroke" {
   hold(tab, "C3", "C3")
   tab.pointer_up()
   expect said(tab) == "Try this: Chop column C." and tab.count(css(".beat")) == 0
+}
+
+test "a key that aims or asks for a hint takes over from a drag, which then plays nothing" {
+  set_time_limit(120s)
+  (key, advice, game) =
+    each(("b", "Chop column B", "xB"), ("h", "Try this: Sweep columns A–E onto C.", "sC2"))
+
+  tab = open_stall("/?order=egg")
+  hold(tab, "C3", "C1")
+  tab.press(key)
+  tab.pointer_up()
+  expect written(tab) == "" and said(tab) == advice
+  tab.press("enter")
+  expect written(tab) == game
 }

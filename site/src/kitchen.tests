@@ -164,3 +164,29 @@ test "a hint doesn't say to undo when that would bring back a stroke that was ta
   tab.press("h")
   expect said_after_thought(tab) == "No quick finish from here. Undo 5 strokes and ask again."
 }
+
+test "a daily order that's served over par has the same score wherever it's shown or kept" {
+  set_time_limit(120s)
+  tab = open_stall("/?order=2027-03-01&strokes=sC2-xC-xA")
+  sweep(tab, "C2", "C3")
+  expect written(tab) == "sC2-xC-xA-s31" and said(tab).starts_with("Served in 4 strokes")
+  tab.click("Challenge")
+  expect tab.copied()?.starts_with("Kottu for 1 March 2027: 4 strokes, par 3.") == true
+  tab.click("Menu")
+  expect tab.texts(css(".today small")) == ["3 plates · par 3 · best 4"]
+  expect tab.texts(css(".today .stars, #day-1 .earned")) == ["★★☆", "★★☆"]
+  expect tab.name_of(css(".today .stars")) == "2 stars"
+  expect tab.name_of(css("#day-1")) == "Monday 1 March 2027, 2 stars"
+  expect tab.stored(:local, "scores") == `{"fewest":{"2027-03-01":4}}`
+  expect tab.stored(:local, "counted-days") == `{"numbers":[20878]}`
+}
+
+test "a returning player's scores and counted days are read as they were kept" {
+  set_time_limit(120s)
+  tab = open_stall()
+  tab.store(:local, "scores", `{"fewest":{"plain":1,"2027-02-28":8,"2027-03-01":4}}`)
+  tab.store(:local, "counted-days", `{"numbers":[20877,20878]}`)
+  tab.visit("/")
+  expect tab.is_visible("Egg kottu") and tab.texts(css(".total")) == ["★ 3"]
+  expect standing(tab) == "★★☆, 2 days, ★ 4, 3 of 36 stars"
+}

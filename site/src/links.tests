@@ -353,3 +353,19 @@ test "a notice is in view even if its link's fragment names something further do
   wait(1s)
   expect_notice_in_the_clear(tab, 390, 664)
 }
+
+test "a link that's mangled in some other way loses its strokes with no notice" {
+  tab = open_stall("/?order=egg&amp%3Bstrokes=sC2")
+  expect game_shown(tab) == "Egg kottu" and written(tab) == "" and notices(tab).is_empty()
+}
+
+test "Share copies the game and not the damaged link that began it, whose notice stays" {
+  set_time_limit(120s)
+  damaged = "That link was damaged. 1 stroke was kept."
+  tab = open_stall("/?order=egg&strokes=sC2-zz")
+  expect notices(tab) == [damaged]
+  chop(tab, "C")
+  tab.click("Share")
+  expect tab.copied()?.ends_with("?order=egg&strokes=sC2-xC") == true
+  expect notices(tab) == [damaged, "Link copied. Whoever opens it can replay your kottu."]
+}

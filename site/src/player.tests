@@ -61,7 +61,7 @@ pub fn touch(tab: BrowserTab, from: Str, to: Str) {
 }
 
 // Clicks or taps a point of the screen, whatever is there.
-fn press_at(tab: BrowserTab, x: F64, y: F64, has_mouse: Bool) {
+pub fn press_at(tab: BrowserTab, x: F64, y: F64, has_mouse: Bool = false) {
   front = css(if tab.count(css("dialog")) > 0 { "dialog" } else { ".stall" })
   box = tab.bounding_box(front)
   if has_mouse {
@@ -76,9 +76,9 @@ fn press_at(tab: BrowserTab, x: F64, y: F64, has_mouse: Bool) {
 
 // A slow double click or tap, whose second press is a little off the first.
 pub fn press_twice_at(tab: BrowserTab, x: F64, y: F64, has_mouse: Bool = false) {
-  press_at(tab, x, y, has_mouse)
+  press_at(tab, x, y, has_mouse: has_mouse)
   wait(500ms)
-  press_at(tab, x + 3.0, y, has_mouse)
+  press_at(tab, x + 3.0, y, has_mouse: has_mouse)
 }
 
 pub fn is_all_in_view(tab: BrowserTab, target: Str, width: Int, height: Int) -> Bool {

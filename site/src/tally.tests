@@ -248,3 +248,17 @@ test "a double tap on Take out doesn't chop on the rim behind it" {
   press_twice_at(tab, button.x + button.width / 2.0, button.y + 2.0)
   expect written(tab) == "xE"
 }
+
+test "a held Delete goes on taking strokes out, and each is a step for Undo" {
+  set_time_limit(120s)
+  tab = open_stall("/?order=special&strokes=sB1-xE-s32-xC")
+  tab.focus(beat(2))
+  tab.key_down("delete")
+  tab.key_repeat("delete")
+  tab.key_up("delete")
+  expect written(tab) == "sB1-xC" and tab.name_of(css(":focus")) == "Chop column C"
+  for game in ["sB1-s32-xC", "sB1-xE-s32-xC"] {
+    tab.click("Undo")
+    expect written(tab) == game
+  }
+}
