@@ -5,22 +5,17 @@ import widgets/toasts
 import ./choices { Choice }
 import ./days { Day }
 import ./kitchen
-import ./link_reading { Link }
-import ./notation
+import ./link_form { Link }
 import ./wall_clock
 
 // The link that the page was opened with, before the address is made to hold the game.
-pub var opened = link_reading.read_link(order_name(), written_strokes(), wall_clock.today())
+pub var opened = link_form.read_address(router.url, wall_clock.today())
 
 // It never times out, since a link is often opened in a tab that's read later.
 pub var open_notice = notice_for(@opened)
 
 // The order whose game the address holds, once it holds one.
 var addressed: Choice? = none
-
-fn order_name() -> Text { link_reading.parameter(router.url, "order") }
-
-fn written_strokes() -> Text { link_reading.parameter(router.url, "strokes") }
 
 fn notice_for(link: Link) -> Text? {
   kept = link.played.size.with_noun("stroke was", "strokes were")
@@ -44,20 +39,19 @@ task drop_stale_notice {
 task follow_game {
   restart on kitchen.choice, kitchen.played
 
-  address: Href = "?order={kitchen.order.id}&strokes={notation.write_strokes(kitchen.played)}"
+  address = link_form.for_game(kitchen.order.id, kitchen.played)
   is_another_order = @addressed is some(choice) and choice != kitchen.choice
   @addressed = kitchen.choice
   if is_another_order { router.step(address) } else { router.replace(address) }
 }
 
-// A game that has been open once opens again, even if flying west has put its date further off.
 task follow_back_and_forward {
   restart on router.url
 
   if router.arrival != :back_forward { return }
-  choice = link_reading.find_order(order_name(), wall_clock.today()) else return
+  (choice, played) = link_form.read_revisited(router.url, wall_clock.today()) else return
   @addressed = choice
-  kitchen.open_game(choice, link_reading.read_strokes_for(choice, written_strokes()).played)
+  kitchen.open_game(choice, played)
 }
 
 // This is a port so that a test can refuse in the clipboard's place.
@@ -101,7 +95,7 @@ pub action challenge(day: Day, best: Int) {
   }
 
   score = "{best.with_noun("stroke", "strokes")}, par {days.par_on(day)}"
-  link = "{window.location.origin}{window.location.pathname}?order={day}"
+  link = "{window.location.origin}{window.location.pathname}{link_form.for_order("{day}")}"
   if await Copier.write("Kottu for {days.in_words(day)}: {score}. {link}") is :copied {
     toasts.show("Challenge copied. Its link gives no strokes away.", kind: :success)
   } else {

@@ -38,3 +38,15 @@ test "there's no order for today on a clock that's set before 2027" {
 test "a link is read whole, however many times its & was escaped" {
   expect parameter("/?order=egg&{"amp;".repeat(100_000)}strokes=sC2", "strokes") == "sC2"
 }
+
+test "a link that's written is read back as the same game" {
+  (today, played) = (dated("2027-03-01"), orders.steps("sC2-xC"))
+  expect "{for_game("egg", played)}" == "?order=egg&strokes=sC2-xC"
+  expect read_address("/{for_game("egg", played)}", today) == Link { choice: :listed(1), played }
+  expect read_address("/{for_order("2027-03-01")}", today) == Link { choice: :daily(today) }
+}
+
+test "a game that's come back to opens even if its date is now past tomorrow" {
+  expect read_revisited("/?order=2027-03-03&strokes=xC", dated("2027-03-01"))
+    == (Choice.daily(dated("2027-03-03")), orders.steps("xC"))
+}

@@ -1,4 +1,5 @@
-// Reads the game in a link, which may have been cut short or had something left on its end.
+// Writes a game as a link, and reads it from one, which may have been cut short or had something
+// left on its end.
 import time { Date }
 import unicode
 import url
@@ -12,8 +13,31 @@ pub type Damage = unknown_order | not_ready | unreadable_stroke
 
 pub data Link { choice: Choice? = none, played: List<Stroke> = [], damage: Damage? = none }
 
+// A link looks like ?order=egg&strokes=sC2-xC. Only these three functions know that.
+pub fn for_game(id: Str, played: [Stroke]) -> Href {
+  "?order={id}&strokes={notation.write_strokes(played)}"
+}
+
+pub fn for_order(id: Str) -> Href { "?order={id}" }
+
+fn name_and_strokes(address: Str) -> (Text, Text) {
+  (parameter(address, "order"), parameter(address, "strokes"))
+}
+
+pub fn read_address(address: Str, today: Date) -> Link {
+  (name, written) = name_and_strokes(address)
+  read_link(name, written, today)
+}
+
+// A game that has been open once opens again, even if flying west has put its date further off.
+pub fn read_revisited(address: Str, today: Date) -> (Choice, List<Stroke>)? {
+  (name, written) = name_and_strokes(address)
+  choice = try find_order(name, today)
+  (choice, read_game(choice.order(), words_of(written)).played)
+}
+
 // The value that an address's query gives a name, which is empty if it gives none.
-pub fn parameter(address: Str, name: Str) -> Text {
+fn parameter(address: Str, name: Str) -> Text {
   query = address.cut('#').0.cut('?').1 else ""
   url.find_param(with_plain_ampersands(query), name) else ""
 }
@@ -45,14 +69,14 @@ fn words_of(written: Str) -> List<Str> {
   if text.is_empty() { [] } else { text.split('-').list() }
 }
 
-pub fn find_order(name: Str, today: Date) -> Choice? {
+fn find_order(name: Str, today: Date) -> Choice? {
   id = without_ending(name)
   if menu.find_where(order => order.id == id) is some(index) { return :listed(index) }
   date = if id == "today" { today } else { try Date.parse(id) }
   :daily(try Day.of(date))
 }
 
-pub fn read_link(name: Str, written: Str, today: Date) -> Link {
+fn read_link(name: Str, written: Str, today: Date) -> Link {
   // A date's order opens if it's no later than tomorrow's, and is otherwise not ready.
   claim if find_order(name, today) is some(:daily(day)) {
     if time.days_between(today, day) <= 1 {
@@ -60,6 +84,12 @@ pub fn read_link(name: Str, written: Str, today: Date) -> Link {
     } else {
       result.choice is none and result.damage == Damage.not_ready
     }
+  }
+
+  // An order that opens gets the strokes that were read, and is damaged just when some were lost.
+  claim if result.choice is some(opened) {
+    spec reading = read_game(opened.order(), words_of(written))
+    result.played == reading.played and (result.damage is none) == reading.is_whole
   }
 
   // Strokes that were meant for one order are never played on another.
@@ -73,28 +103,30 @@ pub fn read_link(name: Str, written: Str, today: Date) -> Link {
     return Link { damage: :not_ready }
   }
 
-  read_strokes_for(choice, written)
+  game = read_game(choice.order(), words_of(written))
+  Link {
+    choice,
+    played: game.played,
+    damage: if game.is_whole { none } else { :unreadable_stroke },
+  }
 }
 
-pub fn read_strokes_for(choice: Choice, written: Str) -> Link {
-  Link { ..read_game(choice.order(), words_of(written)), choice }
-}
+data Reading { played: List<Stroke>, is_whole: Bool }
 
-fn read_game(order: Order, words: [Str]) -> Link {
+fn read_game(order: Order, words: [Str]) -> Reading {
   spec kept = result.played.size
   claim kept <= words.size
   claim every i in 0..kept { write_stroke(result.played[i]) == words[i] }
   claim every count in 0..kept { not order.is_served_by(result.played[..count]) }
 
   // Nothing before the serving stroke is lost without a notice, and there's no notice otherwise.
-  claim (result.damage is none) == (kept == words.size or order.is_served_by(result.played))
+  claim result.is_whole == (kept == words.size or order.is_served_by(result.played))
 
   // The loss begins at a word that's no stroke.
-  claim if result.damage is not none {
+  claim if not result.is_whole {
     every stroke in strokes.all { write_stroke(stroke) != words[kept] }
   }
 
   played = order.until_served(notation.read_until_unknown(words))
-  is_whole = played.size == words.size or order.is_served_by(played)
-  Link { played, damage: if is_whole { none } else { :unreadable_stroke } }
+  Reading { played, is_whole: played.size == words.size or order.is_served_by(played) }
 }
