@@ -8,11 +8,11 @@ import ./heap_list { HeapList }
 import ./help { Help }
 import ./keys
 import ./kitchen
-import ./links { BrowserCopier, Copier }
 import ./menu_card { MenuCard }
 import ./paint/scene
 import ./paint/steel
 import ./scores
+import ./sharing { BrowserCopier, Copier }
 import ./sound { Loudspeaker }
 import ./stove { Stove }
 import ./streaks
@@ -25,6 +25,9 @@ with Copier = BrowserCopier {}
 
 // Nothing gets round the switch to the loudspeaker.
 claim never uses Loudspeaker except [sound.play]
+
+// Every toast goes through the function that claims what it says.
+claim never uses toasts.show except [sharing.copy_and_tell]
 
 // Every preview goes through the function that claims which griddle and stroke it shows.
 claim never uses steel.paint_landings except [scene.paint_cooking]

@@ -4,9 +4,9 @@ import ./advice
 import ./board { Board }
 import ./hand
 import ./kitchen
-import ./links
 import ./menu_card
 import ./orders { menu }
+import ./sharing
 import ./stage
 import ./tally { Tally }
 
@@ -59,9 +59,9 @@ view ServedControls() {
       <Icon name={icons.square}/>"Stop"
     }
   </button>
-  <button on.click={links.share()}><Icon name={icons.link}/>"Share"</button>
+  <button on.click={sharing.share()}><Icon name={icons.link}/>"Share"</button>
   if kitchen.choice is :daily(day) and kitchen.best.fewest.get(kitchen.order.id) is some(best) {
-    <button on.click={links.challenge(day, best)}><Icon name={icons.swords}/>"Challenge"</button>
+    <button on.click={sharing.challenge(day, best)}><Icon name={icons.swords}/>"Challenge"</button>
   }
   if kitchen.choice is :listed(index) and index + 1 < menu.size {
     <button class="primary" on.click={kitchen.open_order(:listed(index + 1))}>
