@@ -2,6 +2,7 @@ import browser
 import icons { Icon }
 import widgets/toasts
 import widgets/tooltips
+import ./address  // Nothing calls it, but its tasks start with the page.
 import ./click_shield { ClickShield }
 import ./hand
 import ./heap_list { HeapList }

@@ -29,13 +29,6 @@ test "a date opens its order up to tomorrow's, and any other date gets a notice"
   }
 }
 
-test "a link that's turned away leaves no step for Back to open it by" {
-  tab = open_stall("/?order=egg")
-  tab.visit("/?order=2027-03-03")
-  tab.back()
-  expect tab.address() == "/?order=egg&strokes="
-}
-
 fn open_today_in(zone: Str, language: Str) -> BrowserTab {
   tab = open_blank_tab(browser: zone)
   tab.set_time_zone(zone)
@@ -87,16 +80,6 @@ test "a daily order's damaged link keeps what it can" {
   tab = open_stall("/?order=2027-02-28&strokes=xA-s31-s")
   expect tab.address() == "/?order=2027-02-28&strokes=xA-s31"
   expect notices(tab) == ["That link was damaged. 2 strokes were kept."]
-}
-
-test "Back and Forward go between a daily game and one of the twelve" {
-  tab = open_stall("/?order=2027-03-02&strokes=xA")
-  tab.click("Menu")
-  tab.click(css(".dish:last-child"))
-  tab.back()
-  expect tab.texts(css(".heading small, .beat")) == ["Tuesday 2 March 2027", "A"]
-  tab.forward()
-  expect tab.is_visible("House special")
 }
 
 // Stores their scores as the page did before there were daily orders.

@@ -3,7 +3,7 @@ import storage
 import extra/undo
 import ./choices { Choice }
 import ./days { Day }
-import ./links
+import ./opening_link
 import ./scores { Scores }
 import ./servings
 import ./stage
@@ -19,8 +19,8 @@ pub live best = @saved.value
 live saved_days = storage.slot("counted-days", CountedDays {})
 pub live counted_days = @saved_days.value
 
-pub var choice: Choice = links.opened.choice else first_choice()
-pub var played: List<Stroke> = links.opened.played
+pub var choice: Choice = opening_link.link.choice else first_choice()
+pub var played: List<Stroke> = opening_link.link.played
 var history = history_of(@played)
 
 pub live order = @choice.order()

@@ -104,12 +104,15 @@ pub fn written(tab: BrowserTab) -> Text {
   tab.address().cut_text("&strokes=").1 else panic("the address holds no game")
 }
 
+// The order's title, and the mark of each stroke.
+pub fn game_shown(tab: BrowserTab) -> Text { tab.texts(css(".ticket h2, .beat")).join(" ") }
+
 // A stroke in the tally, counting from 1.
 pub fn beat(number: Int) -> Text { css("#stroke-{number - 1}") }
 
-// Each toast's words, without its button.
+// The words of the link's notice, if there is one, and then of each toast, without their buttons.
 pub fn notices(tab: BrowserTab) -> List<Text> {
-  tab.texts(css("[data-kind]")).map(text => text.replace(" ×", ""))
+  tab.texts(css("#notice, .toast")).map(text => text.replace(" ×", ""))
 }
 
 // What's said once the head cook has finished thinking.

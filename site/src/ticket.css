@@ -6,11 +6,6 @@
 h2 { margin: 0.1rem 0 0.4rem; color: #8c1c2c; font: 700 1.35rem/1.15 var(--font-heading) }
 p { clear: both; margin: 0; font-size: 0.95rem }
 
-.notice { display: grid; grid-template-columns: 1fr auto; align-items: center; margin: -0.3rem -0.35rem 0.35rem }
-.notice { border-radius: 4px; background: #7a2230; color: var(--cream); scroll-margin-top: 7rem }
-.notice p { padding: 0.3rem 0 0.3rem 0.6rem; font-size: 0.875rem; line-height: 1.2 }
-.notice button { color: inherit }
-
 small,
 h3 { color: #735c3a; font: 700 0.72rem var(--font-sans); letter-spacing: 0.07em; text-transform: uppercase }
 h3 { display: flex; justify-content: space-between; margin: 0 0 0.5rem }

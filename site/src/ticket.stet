@@ -3,7 +3,7 @@ import icons { Icon }
 import ./days
 import ./food { Ingredient }
 import ./kitchen
-import ./links
+import ./link_notice { LinkNotice }
 import ./meter { Swatch }
 import ./orders { menu }
 import ./servings
@@ -42,24 +42,6 @@ pub view Ticket() {
     </div>
     <Checks/>
   </section>
-}
-
-// It takes up room of its own, where a toast would cover the buttons or the griddle.
-view LinkNotice() {
-  // By the first frame, a link's fragment may have scrolled the page past it.
-  task come_into_view {
-    _ = await Window.next_frame()
-    if links.open_notice is not none { Window.scroll_into_view("notice") }
-  }
-
-  if links.open_notice is some(words) {
-    <div id="notice" class="notice" role="alert" data-kind="warning">
-      <p>{words}</p>
-      <button class="ghost icon" aria-label="Dismiss" on.click={links.dismiss_notice()}>
-        <Icon name={icons.x}/>
-      </button>
-    </div>
-  }
 }
 
 view Checks() {
