@@ -6,41 +6,41 @@
 const shield_time = 750ms
 
 // How many pixels a second tap may land from the first.
-const reach = 44.0
+const radius = 44.0
 
-var spot: (F64, F64)? = none
+// What presses are kept from. The page is the griddle and everything else, such as the buttons.
+pub type Guarded = griddle | page
 
-pub action raise(click: PointerEvent) {
+data Shield { x: F64, y: F64, guards: Guarded }
+
+var shield: Shield? = none
+
+// This takes the place of any shield that's up. A button that's pressed by a key needs none.
+pub action raise(click: PointerEvent, guards: Guarded) {
   restart if running
 
   is_by_key = click.click_count == 0
-  @spot = if is_by_key { none } else { (click.client_x, click.client_y) }
+  @shield = if is_by_key { none } else { Shield { x: click.client_x, y: click.client_y, guards } }
   await sleep(shield_time)
-  @spot = none
+  @shield = none
 }
 
 // The griddle asks this of each press.
 pub fn stops(press: PointerEvent) -> Bool {
-  (x, y) = @spot else return false
-  (press.client_x - x).abs() <= reach and (press.client_y - y).abs() <= reach
+  raised = @shield else return false
+  (press.client_x - raised.x).abs() <= radius and (press.client_y - raised.y).abs() <= radius
 }
 
-// While this runs, the shield keeps presses from the rest of the page too.
-pub action cover_buttons() {
-  restart if running
-
-  await sleep(shield_time)
-}
-
+// The rest of the page doesn't ask, so it's guarded by an unseen square that takes the presses.
 pub view ClickShield() {
-  if cover_buttons.running and @spot is some((x, y)) {
+  if @shield is some(raised) and raised.guards == :page {
     // The second press mustn't move the focus or select a word either.
     <div
       class="shield"
       role="presentation"
-      style.left="{x}px"
-      style.top="{y}px"
-      style.padding="{reach}px"
+      style.left="{raised.x}px"
+      style.top="{raised.y}px"
+      style.padding="{radius}px"
       on.mousedown={event.prevent_default()}
     ></div>
   }

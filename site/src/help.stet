@@ -15,7 +15,7 @@ pub view Help() {
     <dialog.Dialog
       aria-label="How to make kottu"
       on.close={@is_open = false}
-      on.click={click_shield.raise(event)}
+      on.click={click_shield.raise(event, :griddle)}
     >
       <header class="dialog-top">
         <h2>"How to make kottu"</h2>

@@ -17,10 +17,13 @@ live stars = menu.sum(order => kitchen.best.stars(order))
 
 pub fn open() { @is_open = true }
 
-fn choose(choice: Choice) {
+fn choose(choice: Choice, click: PointerEvent) {
   if choice != kitchen.choice { kitchen.open_order(choice) }
-  click_shield.cover_buttons()
   @is_open = false
+
+  // If the dialog heard the click too, it would swap this shield for one over just the griddle.
+  click_shield.raise(click, :page)
+  click.stop_propagation()
 }
 
 pub view MenuCard() {
@@ -33,7 +36,7 @@ pub view MenuCard() {
     <dialog.Dialog
       aria-label="Tonight's orders"
       on.close={@is_open = false}
-      on.click={click_shield.raise(event)}
+      on.click={click_shield.raise(event, :griddle)}
     >
       <header class="dialog-top">
         <h2>"Tonight's orders"</h2>
@@ -79,7 +82,7 @@ view DailySection(today: Day) {
         <div><dt>"Daily stars"</dt><dd>"★ {kitchen.best.daily_stars()}"</dd></div>
       </dl>
     </div>
-    <MonthPage today={today} on.choose={choose(:daily(value))}/>
+    <MonthPage today={today} on.choose={choose(:daily(value.0), value.1)}/>
   </section>
 }
 
@@ -89,7 +92,7 @@ view TodaysDish(today: Day) {
   <button
     class="plain today"
     class.current={kitchen.choice == :daily(today)}
-    on.click={choose(:daily(today))}
+    on.click={choose(:daily(today), event)}
   >
     <span class="date">"Today, {days.with_weekday(today)}"</span>
     <b>{@order.title}</b>
@@ -101,7 +104,7 @@ view Dish(index: Int, order: Order) {
   <button
     class="plain dish"
     class.current={kitchen.choice == :listed(index)}
-    on.click={choose(:listed(index))}
+    on.click={choose(:listed(index), event)}
   >
     <b>"{index + 1}. {order.title}"</b>
     <Particulars order={order}/>

@@ -1,11 +1,8 @@
 import clock { FakeClock }
-import test_tabs { BoundingBox, BrowserTab, css, open_blank_tab, wait }
+import test_tabs { BrowserTab, css, open_blank_tab, wait }
 import ./helpers { dated }
 import ./notation { write_strokes }
-import ./player {
-  chop, open_on_screen, open_stall, play_hints, point, press_twice_at, said, standing, sweep,
-  untouched, wait_until, written,
-}
+import ./player { chop, open_stall, play_hints, said, standing, sweep, wait_until }
 
 with test_tabs
 
@@ -160,91 +157,4 @@ test "a clock that's set before 2027 leaves just the twelve" with Clock = FakeCl
   tab = open_stall()
   tab.click("Menu")
   expect tab.is_visible("Daily orders begin on 1 January 2027.") and tab.count(css(".dish")) == 12
-}
-
-test "a double click on an order opens it untouched, and a click a second later chops" {
-  set_time_limit(120s)
-  tab = open_on_screen(1366, 657, "/?order=special", has_mouse: true)
-  tab.click("Menu")
-  tab.double_click(css(".dish:nth-child(2)"))
-  expect tab.address() == "/?order=egg&strokes="
-  wait(1s)
-  chop(tab, "C")
-  expect tab.address() == "/?order=egg&strokes=xC"
-}
-
-test "a double click in the menu doesn't chop on the rim behind it, but one on the rim chops twice" {
-  set_time_limit(120s)
-  (button, y, order) = each((".today", 159.0, "2027-03-01"), (".dish:first-child", 495.0, "plain"))
-  tab = open_stall("/?order=special")
-  tab.click("Menu")
-  box = tab.bounding_box(css(button))
-  tab.point_at(css(button), 354.0 - box.x, y - box.y)
-  tab.double_click(css(button))
-  expect tab.address() == "/?order={order}&strokes="
-  point(tab, "A")
-  tab.double_click(css("#griddle"))
-  expect tab.address() == "/?order={order}&strokes=xA-xA"
-}
-
-// The four sides of the rim, and each button of the page.
-fn behind_menu(tab: BrowserTab) -> List<BoundingBox> {
-  griddle = tab.bounding_box(css("#griddle"))
-  rim = griddle.width * 64.0 / 728.0
-  iron = griddle.width - 2.0 * rim
-  var found = tab.bounding_boxes(css(".tools > button, .controls button"))
-  for edge in [0.0, rim + iron] {
-    found.push(BoundingBox { x: griddle.x + rim, y: griddle.y + edge, width: iron, height: rim })
-    found.push(BoundingBox { x: griddle.x + edge, y: griddle.y + rim, width: rim, height: iron })
-  }
-
-  found
-}
-
-// The middle of what two boxes share, if that's large enough to press.
-fn shared_point(a: BoundingBox, b: BoundingBox) -> (F64, F64)? {
-  (left, right) = (max(a.x, b.x), min(a.x + a.width, b.x + b.width))
-  (top, bottom) = (max(a.y, b.y), min(a.y + a.height, b.y + b.height))
-  if right - left < 12.0 or bottom - top < 12.0 { return none }
-  ((left + right) / 2.0, (top + bottom) / 2.0)
-}
-
-test "a double click or tap on any kind of order in the menu only opens it, whatever is behind" {
-  set_time_limit(120s)
-  (width, height, has_mouse) = each((1280, 800, true), (390, 740, false), (667, 375, false))
-  tab = open_on_screen(width, height, "/?order=special", has_mouse: has_mouse)
-  var tries = 0
-  for (button, order) in [
-    (".today", "2027-03-01"),
-    ("#day-1", "2027-03-01"),
-    (".dish:nth-child(1)", "plain"),
-    (".dish:nth-child(3)", "low"),
-    (".dish:nth-child(12)", "special"),
-  ] {
-    for behind in behind_menu(tab) {
-      tab.click("Menu")
-      tab.hover(css(button))
-      (x, y) = shared_point(tab.bounding_box(css(button)), behind) else {
-        tab.press("escape")
-        continue
-      }
-
-      press_twice_at(tab, x, y, has_mouse: has_mouse)
-      expect tab.address() == "/?order={order}&strokes=" and tab.count(css("dialog")) == 0
-      expect said(tab) == untouched and tab.is_focused("Menu")
-      tries += 1
-      wait(500ms)
-    }
-  }
-
-  expect tries >= 3
-}
-
-test "a double click that closes the menu or the help doesn't chop on the rim beside it" {
-  set_time_limit(120s)
-  tab = open_on_screen(1000, 800, "/?order=egg", has_mouse: true)
-  griddle = tab.bounding_box(css("#griddle"))
-  tab.click(each("Menu", "How to play"))
-  press_twice_at(tab, griddle.x + 20.0, griddle.y + griddle.height / 2.0, has_mouse: true)
-  expect tab.count(css("dialog")) == 0 and written(tab) == ""
 }

@@ -30,7 +30,7 @@ fn day_after_key(key: Str, from: Day, today: Day) -> Day? {
   within_reach(wanted, today)
 }
 
-pub view MonthPage(today: Day, on.choose: Day) {
+pub view MonthPage(today: Day, on.choose: (Day, PointerEvent)) {
   // It opens at an earlier day that's being cooked, and otherwise follows today until it's moved.
   var moved_to: Date? = if kitchen.choice is :daily(day) and day < today { day } else { none }
 
@@ -77,7 +77,7 @@ pub view MonthPage(today: Day, on.choose: Day) {
             tabindex={if day == @cursor { 0 } else { -1 }}
             aria-current={if day == today { "date" }}
             on.focus={if day != @cursor { @moved_to = day }}
-            on.click={on.choose(day)}
+            on.click={on.choose((day, event))}
           />
         } else {
           <span class="to-come" aria-hidden="true">"{date.day}"</span>

@@ -78,7 +78,7 @@ view Offer(number: Int, stroke: Stroke, on.accept) {
       <button
         class="primary"
         on.click={
-          click_shield.raise(event)
+          click_shield.raise(event, :griddle)
           on.accept()
         }
       >

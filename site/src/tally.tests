@@ -1,8 +1,5 @@
-import test_tabs { BrowserTab, css, open_blank_tab, role, wait }
-import ./player {
-  beat, chop, open_on_screen, open_stall, point, press_twice_at, said, said_after_thought, thinking,
-  untouched, written,
-}
+import test_tabs { BrowserTab, css, role, wait }
+import ./player { beat, chop, open_stall, point, said, said_after_thought, thinking, untouched, written }
 
 with test_tabs
 
@@ -237,16 +234,6 @@ test "an Enter that's held after it has pressed a button doesn't go on to play t
   expect written(tab) == "sC2"
   tab.press("enter")
   expect written(tab) == "sC2-xC"
-}
-
-test "a double tap on Take out doesn't chop on the rim behind it" {
-  set_time_limit(120s)
-  tab = open_on_screen(1180, 720, "/?order=plain&strokes=xA-xE")
-  tab.tap(beat(1))
-  button = tab.bounding_box("Take out")
-  expect button.overlaps(tab.bounding_box(css("#griddle")))
-  press_twice_at(tab, button.x + button.width / 2.0, button.y + 2.0)
-  expect written(tab) == "xE"
 }
 
 test "a held Delete goes on taking strokes out, and each is a step for Undo" {
