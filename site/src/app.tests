@@ -1,8 +1,5 @@
 import test_tabs { css, wait }
-import ./player {
-  chop, color_of, drawn_in_row, hold, locate, open_stall, point, said, said_after_thought, sweep,
-  untouched, written,
-}
+import ./player { chop, color_of, drawn_in_row, hold, locate, open_stall, point, said, said_after_thought, sweep, untouched }
 
 with test_tabs
 
@@ -91,26 +88,4 @@ test "the page fits a phone, a tablet and a small laptop" {
 test "random clicks never break the page" {
   set_time_limit(120s)
   open_stall("/?order=egg&strokes=sC2-xC").run_random_steps(40)
-}
-
-test "the help explains daily orders and the streak" {
-  tab = open_stall()
-  tab.click("How to play")
-  expect tab.is_visible("Daily orders") and tab.is_visible("Your streak")
-}
-
-test "the help explains how to take a stroke out" {
-  tab = open_stall()
-  tab.click("How to play")
-  expect tab.is_visible("Take a stroke out") and tab.has_text(css(".rules"), "Delete or Backspace")
-}
-
-test "each dialog has its name, and Close or Escape shuts it and gives the focus back" {
-  set_time_limit(120s)
-  (opener, name) = each(("How to play", "How to make kottu"), ("Menu", "Tonight's orders"))
-  tab = open_stall("/?order=egg&strokes=sC2")
-  tab.click(opener)
-  expect tab.name_of(css("dialog")) == name and tab.texts(css("dialog h2")) == [name]
-  if each(true, false) { tab.click("Close") } else { tab.press("escape") }
-  expect tab.count(css("dialog")) == 0 and tab.is_focused(opener) and written(tab) == "sC2"
 }

@@ -1,8 +1,7 @@
 // The rules, in a dialog.
 import icons { Icon }
-import widgets/dialog
 import widgets/shortcuts
-import ./click_shield
+import ./dialog_frame { DialogFrame }
 import ./keys
 
 pub view Help() {
@@ -12,17 +11,7 @@ pub view Help() {
     <Icon name={icons.circle_question_mark}/>
   </button>
   if @is_open {
-    <dialog.Dialog
-      aria-label="How to make kottu"
-      on.close={@is_open = false}
-      on.click={click_shield.raise(event, :griddle)}
-    >
-      <header class="dialog-top">
-        <h2>"How to make kottu"</h2>
-        <button class="ghost icon" aria-label="Close" on.click={@is_open = false}>
-          <Icon name={icons.x}/>
-        </button>
-      </header>
+    <DialogFrame title="How to make kottu" on.close={@is_open = false}>
       <p>
         "Kottu roti is Sri Lanka's loudest street food: flatbread, egg and vegetables, chopped and tossed on a griddle with two steel scrapers."
       </p>
@@ -40,7 +29,7 @@ pub view Help() {
         </Rule>
         <shortcuts.Sheet commands={keys.listed}/>
       </div>
-    </dialog.Dialog>
+    </DialogFrame>
   }
 }
 

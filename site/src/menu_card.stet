@@ -1,10 +1,10 @@
 // The list of orders to choose from, with the stars that each has earned.
 import icons { Icon }
-import widgets/dialog
 import ./choices { Choice }
 import ./click_shield
 import ./daily
 import ./days { Day }
+import ./dialog_frame { DialogFrame }
 import ./kitchen
 import ./meter { Swatch }
 import ./month_page { MonthPage }
@@ -21,7 +21,7 @@ fn choose(choice: Choice, click: PointerEvent) {
   if choice != kitchen.choice { kitchen.open_order(choice) }
   @is_open = false
 
-  // If the dialog heard the click too, it would swap this shield for one over just the griddle.
+  // If the dialog's frame heard the click too, it would swap this shield for one over just the griddle.
   click_shield.raise(click, :page)
   click.stop_propagation()
 }
@@ -33,23 +33,13 @@ pub view MenuCard() {
     <span class="total">"★ {@stars}"</span>
   </button>
   if @is_open {
-    <dialog.Dialog
-      aria-label="Tonight's orders"
-      on.close={@is_open = false}
-      on.click={click_shield.raise(event, :griddle)}
-    >
-      <header class="dialog-top">
-        <h2>"Tonight's orders"</h2>
-        <button class="ghost icon" aria-label="Close" on.click={@is_open = false}>
-          <Icon name={icons.x}/>
-        </button>
-      </header>
+    <DialogFrame title="Tonight's orders" on.close={@is_open = false}>
       <DailyOrders/>
       <hgroup><h3>"The twelve"</h3><p>"{@stars} of {3 * menu.size} stars"</p></hgroup>
       <div class="dishes">
         for index, order in menu { <Dish index={index} order={order}/> }
       </div>
-    </dialog.Dialog>
+    </DialogFrame>
   }
 }
 
