@@ -1,5 +1,5 @@
 import test_tabs { css }
-import ./player { chop, game_shown, open_stall, sweep }
+import ./player { chop, dish, game_shown, open_stall, pick, sweep }
 
 with test_tabs
 
@@ -16,8 +16,7 @@ test "a reload keeps the game, and its strokes can still be undone" {
 test "Back returns to a game that was left for another order" {
   tab = open_stall("/?order=egg")
   sweep(tab, "A3", "C3")
-  tab.click("Menu")
-  tab.click(css(".dish:last-child"))
+  pick(tab, dish("House special"))
   tab.back()
   expect tab.is_visible("Egg kottu") and tab.texts(css(".beat")) == ["C"]
   tab.click("Undo")
@@ -31,11 +30,7 @@ test "Back and Forward go through each game as it was left, however it was left"
   chop(tab, "C")
   tab.click("Next order")
   chop(tab, "1")
-  for place in [5, 1] {
-    tab.click("Menu")
-    tab.click(css(".dish:nth-child({place})"))
-  }
-
+  for title in ["Family table", "Plain, for two"] { pick(tab, dish(title)) }
   chop(tab, "B")
   if each(false, true) { tab.reload() }
   games = [
@@ -65,8 +60,7 @@ test "a link that's turned away leaves no step for Back to open it by" {
 
 test "Back and Forward go between a daily game and one of the twelve" {
   tab = open_stall("/?order=2027-03-02&strokes=xA")
-  tab.click("Menu")
-  tab.click(css(".dish:last-child"))
+  pick(tab, dish("House special"))
   tab.back()
   expect tab.texts(css(".heading small, .beat")) == ["Tuesday 2 March 2027", "A"]
   tab.forward()

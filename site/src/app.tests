@@ -1,5 +1,8 @@
 import test_tabs { css, wait }
-import ./player { chop, color_of, drawn_in_row, hold, locate, open_stall, point, said, said_after_thought, sweep, untouched }
+import ./player {
+  chop, color_of, drawn_in_row, hold, locate, open_stall, point, said, said_after_thought, sweep,
+  untouched,
+}
 
 with test_tabs
 

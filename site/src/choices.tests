@@ -1,6 +1,6 @@
 // Opens daily orders by their links.
 import clock { FakeClock }
-import test_tabs { BrowserTab, css, open_blank_tab, wait }
+import test_tabs { BrowserTab, css, wait }
 import ./player { notices, open_stall, play_hints, said, wait_until }
 
 with test_tabs
@@ -29,20 +29,12 @@ test "a date opens its order up to tomorrow's, and any other date gets a notice"
   }
 }
 
-fn open_today_in(zone: Str, language: Str) -> BrowserTab {
-  tab = open_blank_tab(browser: zone)
-  tab.set_time_zone(zone)
-  tab.set_language(language)
-  tab.set_frame_rate(4)
-  tab.visit("/?order=today")
-  tab
-}
-
 test "today is the date where the player is, and a date's order is the same everywhere" {
   set_time_limit(120s)
   wait(11h)  // Until 20:00 UTC.
-  colombo = open_today_in("Asia/Colombo", "si-LK")
-  los_angeles = open_today_in("America/Los_Angeles", "en-US")
+  colombo = open_stall("/?order=today", browser: "Colombo", zone: "Asia/Colombo", language: "si-LK")
+  los_angeles =
+    open_stall("/?order=today", browser: "LA", zone: "America/Los_Angeles", language: "en-US")
   expect colombo.address() == "/?order=2027-03-02&strokes="
   expect los_angeles.address() == "/?order=2027-03-01&strokes="
   expect order_shown(los_angeles) != order_shown(colombo)

@@ -1,14 +1,14 @@
 import test_tabs { BoundingBox, BrowserTab, css, wait }
 import ./player {
-  beat, chop, locate, open_on_screen, open_stall, point, press_at, press_twice_at, said, untouched,
-  written,
+  beat, calendar_day, chop, dish, locate, open_stall, point, press_at, press_twice_at, said,
+  todays_dish, untouched, written,
 }
 
 with test_tabs
 
 // In this window, the middle of Egg kottu is over the bottom rim's C.
 fn open_menu_on_laptop() -> BrowserTab {
-  tab = open_on_screen(1366, 657, "/?order=special", has_mouse: true)
+  tab = open_stall("/?order=special", screen: (1366, 657))
   tab.click("Menu")
   tab
 }
@@ -22,7 +22,7 @@ fn click_bottom_c(tab: BrowserTab) {
 test "a click that's far from the order just chosen chops at once" {
   set_time_limit(120s)
   tab = open_menu_on_laptop()
-  tab.click(css(".dish:nth-child(2)"))
+  tab.click(dish("Egg kottu"))
   chop(tab, "A")
   expect tab.address() == "/?order=egg&strokes=xA"
 }
@@ -30,7 +30,7 @@ test "a click that's far from the order just chosen chops at once" {
 test "a click that's near the order just chosen is ignored for three quarters of a second" {
   set_time_limit(120s)
   tab = open_menu_on_laptop()
-  tab.click(css(".dish:nth-child(2)"))
+  tab.click(dish("Egg kottu"))
   wait(700ms)
   click_bottom_c(tab)
   expect written(tab) == ""
@@ -42,16 +42,16 @@ test "a click that's near the order just chosen is ignored for three quarters of
 test "choosing an order with Enter shields nothing" {
   set_time_limit(120s)
   tab = open_menu_on_laptop()
-  tab.press_in(css(".dish:first-child"), "enter")
+  tab.press_in(dish("Plain, for two"), "enter")
   click_bottom_c(tab)
   expect tab.address() == "/?order=plain&strokes=xC"
 }
 
 test "a double click on an order opens it untouched, and a click a second later chops" {
   set_time_limit(120s)
-  tab = open_on_screen(1366, 657, "/?order=special", has_mouse: true)
+  tab = open_stall("/?order=special", screen: (1366, 657))
   tab.click("Menu")
-  tab.double_click(css(".dish:nth-child(2)"))
+  tab.double_click(dish("Egg kottu"))
   expect tab.address() == "/?order=egg&strokes="
   wait(1s)
   chop(tab, "C")
@@ -60,12 +60,13 @@ test "a double click on an order opens it untouched, and a click a second later 
 
 test "a double click in the menu doesn't chop on the rim behind it, but one on the rim chops twice" {
   set_time_limit(120s)
-  (button, y, order) = each((".today", 159.0, "2027-03-01"), (".dish:first-child", 495.0, "plain"))
+  (button, y, order) =
+    each((todays_dish(), 159.0, "2027-03-01"), (dish("Plain, for two"), 495.0, "plain"))
   tab = open_stall("/?order=special")
   tab.click("Menu")
-  box = tab.bounding_box(css(button))
-  tab.point_at(css(button), 354.0 - box.x, y - box.y)
-  tab.double_click(css(button))
+  box = tab.bounding_box(button)
+  tab.point_at(button, 354.0 - box.x, y - box.y)
+  tab.double_click(button)
   expect tab.address() == "/?order={order}&strokes="
   point(tab, "A")
   tab.double_click(css("#griddle"))
@@ -97,19 +98,19 @@ fn shared_point(a: BoundingBox, b: BoundingBox) -> (F64, F64)? {
 test "a double click or tap on any kind of order in the menu only opens it, whatever is behind" {
   set_time_limit(120s)
   (width, height, has_mouse) = each((1280, 800, true), (390, 740, false), (667, 375, false))
-  tab = open_on_screen(width, height, "/?order=special", has_mouse: has_mouse)
+  tab = open_stall("/?order=special", screen: (width, height), has_touch: not has_mouse)
   var tries = 0
   for (button, order) in [
-    (".today", "2027-03-01"),
-    ("#day-1", "2027-03-01"),
-    (".dish:nth-child(1)", "plain"),
-    (".dish:nth-child(3)", "low"),
-    (".dish:nth-child(12)", "special"),
+    (todays_dish(), "2027-03-01"),
+    (calendar_day(1), "2027-03-01"),
+    (dish("Plain, for two"), "plain"),
+    (dish("Low on gas"), "low"),
+    (dish("House special"), "special"),
   ] {
     for behind in behind_menu(tab) {
       tab.click("Menu")
-      tab.hover(css(button))
-      (x, y) = shared_point(tab.bounding_box(css(button)), behind) else {
+      tab.hover(button)
+      (x, y) = shared_point(tab.bounding_box(button), behind) else {
         tab.press("escape")
         continue
       }
@@ -127,7 +128,7 @@ test "a double click or tap on any kind of order in the menu only opens it, what
 
 test "a double click that closes the menu or the help doesn't chop on the rim beside it" {
   set_time_limit(120s)
-  tab = open_on_screen(1000, 800, "/?order=egg", has_mouse: true)
+  tab = open_stall("/?order=egg", screen: (1000, 800))
   griddle = tab.bounding_box(css("#griddle"))
   tab.click(each("Menu", "How to play"))
   press_twice_at(tab, griddle.x + 20.0, griddle.y + griddle.height / 2.0, has_mouse: true)
@@ -136,7 +137,7 @@ test "a double click that closes the menu or the help doesn't chop on the rim be
 
 test "a double tap on Take out doesn't chop on the rim behind it" {
   set_time_limit(120s)
-  tab = open_on_screen(1180, 720, "/?order=plain&strokes=xA-xE")
+  tab = open_stall("/?order=plain&strokes=xA-xE", screen: (1180, 720), has_touch: true)
   tab.tap(beat(1))
   button = tab.bounding_box("Take out")
   expect button.overlaps(tab.bounding_box(css("#griddle")))

@@ -1,7 +1,7 @@
 import sim { always }
 import test_tabs { BrowserTab, css, wait }
 import ./player {
-  chop, hold, locate, open_on_screen, open_stall, point, said, said_after_thought, sweep, thinking,
+  chop, dish, hold, locate, open_stall, pick, point, said, said_after_thought, sweep, thinking,
   touch, untouched, written,
 }
 
@@ -106,8 +106,7 @@ test "a hint doesn't outlive its game, however that changes, and whether or not 
   set_time_limit(120s)
   change = Change.all[each(0..Change.all.size)]
   tab = open_stall()
-  tab.click("Menu")
-  tab.click(css(".dish:nth-child(2)"))
+  pick(tab, dish("Egg kottu"))
   for key in ["b", "b", "enter", "h"] { tab.press(key) }
   expect said(tab) == thinking
   if each(false, true) { expect said_after_thought(tab).starts_with("Try this") }
@@ -117,7 +116,7 @@ test "a hint doesn't outlive its game, however that changes, and whether or not 
     :stroke_and_undo => for key in ["a", "enter", "z"] { tab.press(key) }
     :undo => tab.click("Undo")
     :start_over => tab.click("Start over")
-    :menu => for target in ["Menu", css(".dish:nth-child(3)")] { tab.click(target) }
+    :menu => pick(tab, dish("Low on gas"))
     :back => tab.back()
   }
 
@@ -136,7 +135,7 @@ test "a hint that comes during a drag leaves the drag alone" {
 
 test "a pinch plays the first finger's sweep, once that finger lifts" {
   set_time_limit(120s)
-  tab = open_on_screen(390, 664, "/?order=special")
+  tab = open_stall("/?order=special", screen: (390, 664), has_touch: true)
   (x, y) = locate(tab, "C3")
   for finger in 1..=2 { tab.finger_down(css("#griddle"), x, y, finger: finger) }
   for (finger, place) in [(1, "B3"), (2, "E3")] {

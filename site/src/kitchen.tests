@@ -1,7 +1,7 @@
-import test_tabs { BrowserTab, becomes_true, css, open_blank_tab, wait }
+import test_tabs { BrowserTab, becomes_true, css, role, wait }
 import ./player {
-  beat, chop, drawn_in_row, drawn_stars, open_stall, said, said_after_thought, standing, sweep,
-  wait_until, written,
+  beat, calendar_day, chop, dish, drawn_in_row, drawn_stars, open_stall, pick, said,
+  said_after_thought, standing, sweep, wait_until, written,
 }
 
 with test_tabs
@@ -110,11 +110,7 @@ test "on a phone, taking a stroke out serves a daily order, whose day counts if 
     ("2027-03-02T10:00:00Z", "☆☆☆, 0 days, ★ 3, 0 of 36 stars"),
   )
 
-  tab = open_blank_tab()
-  tab.add_touch_screen()
-  tab.set_frame_rate(4)
-  tab.resize(360, 740)
-  tab.visit("/?order=2027-03-01&strokes=sC2-x1-xC-s31")
+  tab = open_stall("/?order=2027-03-01&strokes=sC2-x1-xC-s31", screen: (360, 740), has_touch: true)
   wait_until(tab, now)
   tab.tap(beat(2))
   tab.tap("Take out")
@@ -137,8 +133,7 @@ test "an Undo that makes the order served again earns nothing" {
 test "taking a stroke out is no step for Back" {
   set_time_limit(120s)
   tab = open_stall("/?order=low&strokes=s32")
-  tab.click("Menu")
-  tab.click(css(".dish:first-child"))
+  pick(tab, dish("Plain, for two"))
   for mark in ["A", "E"] { chop(tab, mark) }
   click_out(tab, 1)
   tab.back()
@@ -176,7 +171,7 @@ test "a daily order that's served over par has the same score wherever it's show
   expect tab.texts(css(".today small")) == ["3 plates · par 3 · best 4"]
   expect tab.texts(css(".today .stars, #day-1 .earned")) == ["★★☆", "★★☆"]
   expect tab.name_of(css(".today .stars")) == "2 stars"
-  expect tab.name_of(css("#day-1")) == "Monday 1 March 2027, 2 stars"
+  expect tab.name_of(calendar_day(1)) == "Monday 1 March 2027, 2 stars"
   expect tab.stored(:local, "scores") == `{"fewest":{"2027-03-01":4}}`
   expect tab.stored(:local, "counted-days") == `{"numbers":[20878]}`
 }

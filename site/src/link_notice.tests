@@ -1,6 +1,7 @@
 import test_tabs { BrowserTab, css, wait }
 import ./player {
-  beat, chop, game_shown, is_all_in_view, notices, open_on_screen, open_stall, written,
+  beat, calendar_day, chop, current_dish, dish, game_shown, is_all_in_view, notices, open_stall,
+  pick, todays_dish, written,
 }
 
 with test_tabs
@@ -13,8 +14,7 @@ test "a link's notice waits to be read, and isn't given again" {
   tab.show()
   expect notices(tab).size == 1
   tab.click("Dismiss")
-  tab.click("Menu")
-  tab.click(css(".dish:last-child"))
+  pick(tab, dish("House special"))
   tab.back()
   expect game_shown(tab) == "Carrots first B C" and notices(tab).is_empty()
   tab.reload()
@@ -33,12 +33,15 @@ fn expect_notice_in_the_clear(tab: BrowserTab, width: Int, height: Int) {
 test "a damaged link's notice covers nothing, and stays until another order opens" {
   set_time_limit(120s)
   (width, height) = each((390, 664), (360, 640), (667, 375), (1280, 800))
-  tab = open_on_screen(width, height, "/?order=carrot&strokes=sB1-sC2-s2", has_mouse: width > 1000)
+  tab = open_stall(
+    "/?order=carrot&strokes=sB1-sC2-s2",
+    screen: (width, height),
+    has_touch: width <= 1000,
+  )
   expect_notice_in_the_clear(tab, width, height)
   tab.click("Undo")
   expect written(tab) == "sB1" and notices(tab) == ["That link was damaged. 2 strokes were kept."]
-  tab.click("Menu")
-  tab.click(css(".dish:first-child"))
+  pick(tab, dish("Plain, for two"))
   expect game_shown(tab) == "Plain, for two" and notices(tab).is_empty()
   tab.back()
   expect game_shown(tab) == "Carrots first B" and notices(tab).is_empty()
@@ -46,7 +49,7 @@ test "a damaged link's notice covers nothing, and stays until another order open
 
 test "the notice that an order isn't ready goes with the order that opened in its place" {
   set_time_limit(120s)
-  tab = open_on_screen(360, 640, "/?order=2027-03-09")
+  tab = open_stall("/?order=2027-03-09", screen: (360, 640), has_touch: true)
   expect game_shown(tab) == "Plain, for two"
   expect notices(tab) == ["That link's order isn't ready yet, so here's another."]
   chop(tab, "C")
@@ -61,7 +64,11 @@ const bad_links = ["plain&strokes=xA-zz", "rice", "2027-03-09"]
 
 test "each notice is in view and covers nothing, on any screen" {
   set_time_limit(120s)
-  tab = open_on_screen(320, 280, "/?order={bad_links[each(0..bad_links.size)]}")
+  tab = open_stall(
+    "/?order={bad_links[each(0..bad_links.size)]}",
+    screen: (320, 280),
+    has_touch: true,
+  )
   for width in [320, 390, 568, 703, 704, 1055, 1056, 1920] {
     for height in [280, 375, 664, 1080] {
       tab.resize(width, height)
@@ -73,12 +80,12 @@ test "each notice is in view and covers nothing, on any screen" {
 test "each notice outlasts any play on its order, and goes however another is opened" {
   set_time_limit(120s)
   link = bad_links[each(0..bad_links.size)]
-  opener = each("Next order", css(".today"), css("#day-1"), css(".dish:last-child"))
+  opener = each("Next order", todays_dish(), calendar_day(1), dish("House special"))
   tab = open_stall("/?order={link}")
   told = notices(tab)
   for key in ["r", "b", "enter", "z", "b", "enter", "c", "enter"] { tab.press(key) }
   tab.press_in(beat(1), "delete")
-  for target in ["Menu", css(".dish.current")] { tab.press_in(target, "enter") }
+  for target in ["Menu", current_dish()] { tab.press_in(target, "enter") }
   expect written(tab) == "xC" and told.size == 1 and notices(tab) == told
   if opener != "Next order" { tab.click("Menu") }
   tab.click(opener)
@@ -89,7 +96,11 @@ test "each notice outlasts any play on its order, and goes however another is op
 
 test "a notice is in view even if its link's fragment names something further down" {
   set_time_limit(120s)
-  tab = open_on_screen(390, 664, "/?order=carrot&strokes=sB1-zz#{each("griddle", "stroke-0")}")
+  tab = open_stall(
+    "/?order=carrot&strokes=sB1-zz#{each("griddle", "stroke-0")}",
+    screen: (390, 664),
+    has_touch: true,
+  )
   wait(1s)
   expect_notice_in_the_clear(tab, 390, 664)
 }

@@ -21,7 +21,8 @@ fn choose(choice: Choice, click: PointerEvent) {
   if choice != kitchen.choice { kitchen.open_order(choice) }
   @is_open = false
 
-  // If the dialog's frame heard the click too, it would swap this shield for one over just the griddle.
+  // If the dialog's frame heard the click too, it would swap this shield for one over just the
+  // griddle.
   click_shield.raise(click, :page)
   click.stop_propagation()
 }

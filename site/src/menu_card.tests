@@ -1,8 +1,11 @@
 import clock { FakeClock }
-import test_tabs { BrowserTab, css, open_blank_tab, wait }
+import test_tabs { BrowserTab, css, wait }
 import ./helpers { dated }
 import ./notation { write_strokes }
-import ./player { chop, open_stall, play_hints, said, standing, sweep, wait_until }
+import ./player {
+  chop, current_dish, dish, open_stall, pick, play_hints, said, standing, sweep, todays_dish,
+  wait_until,
+}
 
 with test_tabs
 
@@ -25,21 +28,28 @@ test "the menu keeps each order's best score, and a new visit begins at the next
   expect later.texts(css(".dish small"))[1..3] == ["2 plates · par 2 · best 3", "2 plates · par 3"]
 }
 
+test "the menu lists the twelve from the easiest to the hardest" {
+  tab = open_stall()
+  tab.click("Menu")
+  expect tab.texts(css(".dish b")) == [
+    "1. Plain, for two", "2. Egg kottu", "3. Low on gas", "4. Carrots first", "5. Family table",
+    "6. Three in a tuk-tuk", "7. Two small chilies", "8. After the cricket", "9. Slow and fiery",
+    "10. The fifth friend", "11. The night shift", "12. House special",
+  ]
+}
+
 test "choosing the open order keeps its strokes, and choosing another starts that one" {
   tab = open_stall()
   chop(tab, "A")
-  tab.click("Menu")
-  tab.click(css(".dish.current"))
+  pick(tab, current_dish())
   expect tab.texts(css(".tally p")) == ["1 stroke · par 1"]
-  tab.click("Menu")
-  tab.click(css(".dish:last-child"))
+  pick(tab, dish("House special"))
   expect tab.is_visible("House special") and tab.texts(css(".tally p")) == ["0 strokes · par 6"]
 }
 
 test "two tabs that cook at once both keep their scores" {
   (one, other) = (open_stall(), open_stall())
-  other.click("Menu")
-  other.click(css(".dish:nth-child(2)"))
+  pick(other, dish("Egg kottu"))
   sweep(other, "A3", "C3")
   chop(one, "C")
   chop(other, "C")
@@ -63,7 +73,7 @@ test "the menu leads with today's order, and serving it earns daily stars and be
   tab.click("Menu")
   expect tab.texts(css(".today, .dish"))[0]
     .starts_with("Today, Monday 1 March 2027 Chili kottu for the cousins 3 plates · par 3")
-  tab.click(css(".today"))
+  tab.click(todays_dish())
   expect tab.address() == "/?order=2027-03-01&strokes="
   play_hints(tab, 3)
   for _ in 0..2 {
@@ -111,10 +121,7 @@ test "at midnight the menu moves on, the griddle is left alone, and the day no l
     ("America/Los_Angeles", "2027-03-02T07:59:00Z"),
   )
 
-  tab = open_blank_tab()
-  tab.set_time_zone(zone)
-  tab.set_frame_rate(1)
-  tab.visit("/?order=today")
+  tab = open_stall("/?order=today", zone: zone, frame_rate: 1)
   wait_until(tab, last_minute)
   play_hints(tab, 2)
   game = (tab.address(), tab.texts(css(".heading, .heap")))
@@ -136,8 +143,7 @@ test "a served daily game that's opened, reloaded or come back to earns nothing"
   tab.reload()
   tab.click("Start over")
   tab.click("Undo")
-  tab.click("Menu")
-  tab.click(css(".dish:last-child"))
+  pick(tab, dish("House special"))
   tab.back()
   expect tab.is_visible("Replay") and standing(tab) == "☆☆☆, 0 days, ★ 0, 0 of 36 stars"
 }

@@ -1,6 +1,6 @@
 import test_tabs { BrowserTab, css, wait }
 import ./helpers { dated }
-import ./player { chop, open_stall, wait_until }
+import ./player { chop, dish, open_stall, wait_until }
 
 fn pressed(key: Str, from: Str) -> Text {
   day_after_key(key, dated(from), dated("2027-04-10")).map(day => "{day}") else "nothing"
@@ -103,7 +103,7 @@ test "the keyboard reaches any day, and Tab passes the month in one step" with t
   }
 
   tab.press("tab")
-  expect tab.is_focused(css(".dish:first-child"))
+  expect tab.is_focused(dish("Plain, for two"))
   tab.press("shift+tab")
   tab.press("enter")
   expect tab.address() == "/?order=2027-02-07&strokes="

@@ -5,23 +5,22 @@ import time
 pub const untouched = "Tap a mark on the rim to chop. Drag across the iron to sweep."
 pub const thinking = "The head cook is thinking…"
 
-pub fn open_stall(address: Str = "/", browser: Str = "tab") -> BrowserTab {
-  tab = open_blank_tab(browser: browser)
-  tab.set_frame_rate(4)
-  tab.visit(address)
-  tab
-}
-
-pub fn open_on_screen(
-  width: Int,
-  height: Int,
-  address: Str,
-  has_mouse: Bool = false,
+// Every test opens its tab here. Tabs in the same browser share their scores.
+pub fn open_stall(
+  address: Str = "/",
+  browser: Str = "tab",
+  screen: (Int, Int)? = none,
+  has_touch: Bool = false,
+  zone: Str? = none,
+  language: Str? = none,
+  frame_rate: Int = 4,
 ) -> BrowserTab {
-  tab = open_blank_tab()
-  if not has_mouse { tab.add_touch_screen() }
-  tab.set_frame_rate(4)
-  tab.resize(width, height)
+  tab = open_blank_tab(browser: browser)
+  if has_touch { tab.add_touch_screen() }
+  if screen is some((width, height)) { tab.resize(width, height) }
+  if zone is some(name) { tab.set_time_zone(name) }
+  if language is some(name) { tab.set_language(name) }
+  tab.set_frame_rate(frame_rate)
   tab.visit(address)
   tab
 }
@@ -90,6 +89,21 @@ pub fn is_all_in_view(tab: BrowserTab, target: Str, width: Int, height: Int) -> 
 }
 
 pub fn said(tab: BrowserTab) -> Text { tab.texts(css(".advice")).join("") }
+
+// The menu's button for one of the twelve.
+pub fn dish(title: Str) -> Text { css(".dish", showing: title) }
+
+pub fn current_dish() -> Text { css(".dish.current") }
+
+pub fn todays_dish() -> Text { css(".today") }
+
+pub fn calendar_day(day: Int) -> Text { css("#day-{day}") }
+
+// Opens the menu, and clicks one of those.
+pub fn pick(tab: BrowserTab, button: Str) {
+  tab.click("Menu")
+  tab.click(button)
+}
 
 // The stars of today's order, the streak, the daily total and the twelve's.
 pub fn standing(tab: BrowserTab) -> Text {

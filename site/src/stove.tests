@@ -1,5 +1,5 @@
 import test_tabs { BoundingBox, BrowserTab, css, wait }
-import ./player { beat, is_all_in_view, open_on_screen, open_stall, touch, written }
+import ./player { beat, is_all_in_view, open_stall, touch, written }
 
 with test_tabs
 
@@ -73,7 +73,7 @@ test "the offer is all on the screen and clear of the buttons, and taking it doe
     ("plain&strokes={"sC2-".repeat(199)}xA", 100),
   )
 
-  tab = open_on_screen(width, height, "/?order={game}", has_mouse: width >= 1000)
+  tab = open_stall("/?order={game}", screen: (width, height), has_touch: width < 1000)
   tab.hover(beat(number))
   wait(250ms)
   first = places(tab)
@@ -97,7 +97,7 @@ test "the offer is all on the screen and clear of the buttons, and taking it doe
 test "the griddle fits a small phone that's held sideways, and a narrow window" {
   set_time_limit(120s)
   (width, height) = each((667, 375), (640, 280), (568, 320), (703, 360), (844, 280), (683, 657))
-  tab = open_on_screen(width, height, "/?order=egg", has_mouse: height == 657)
+  tab = open_stall("/?order=egg", screen: (width, height), has_touch: height != 657)
   griddle = tab.bounding_box(css("#griddle"))
   expect griddle.width == griddle.height and griddle.height <= F64(height)
   expect not tab.overflows_horizontally(css("html"))
@@ -114,7 +114,7 @@ fn swipe_at_edge(tab: BrowserTab, from: F64, to: F64) {
 
 test "a phone that's held sideways scrolls beside the griddle, and plays on it" {
   set_time_limit(120s)
-  tab = open_on_screen(667, 375, "/?order=egg")
+  tab = open_stall("/?order=egg", screen: (667, 375), has_touch: true)
   swipe_at_edge(tab, 200.0, 60.0)
   expect is_all_in_view(tab, css("#griddle"), 667, 375)
   expect tab.bounding_box(css("#griddle")).x >= 44.0 and not is_all_in_view(tab, "Undo", 667, 375)
@@ -137,7 +137,7 @@ const heights = [280, 320, 360, 400, 480, 657, 740, 1080]
 test "on any screen the whole griddle fits, and leaves a finger room to scroll" {
   set_time_limit(120s)
   width = widths[each(0..widths.size)]
-  tab = open_on_screen(width, 800, "/?order=special")
+  tab = open_stall("/?order=special", screen: (width, 800), has_touch: true)
   for height in heights {
     tab.resize(width, height)
     griddle = tab.bounding_box(css("#griddle"))
@@ -152,7 +152,7 @@ test "on any screen the whole griddle fits, and leaves a finger room to scroll" 
 
 test "the griddle is as wide as an upright phone, and as large as a laptop has room for" {
   set_time_limit(120s)
-  tab = open_on_screen(390, 664, "/")
+  tab = open_stall("/", screen: (390, 664), has_touch: true)
   for (width, height, side) in [
     (320, 454, 301), (360, 560, 341), (375, 553, 356), (390, 664, 371), (430, 932, 411),
     (1280, 800, 592), (1366, 657, 449), (1920, 1080, 832),

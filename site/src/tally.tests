@@ -1,5 +1,8 @@
 import test_tabs { BrowserTab, css, role, wait }
-import ./player { beat, chop, open_stall, point, said, said_after_thought, thinking, untouched, written }
+import ./player {
+  beat, chop, current_dish, dish, open_stall, pick, point, said, said_after_thought, thinking,
+  untouched, written,
+}
 
 with test_tabs
 
@@ -133,8 +136,7 @@ test "a click elsewhere or one of the game's keys puts the offer away, and still
 test "the offer moves to another stroke that's clicked, and goes when Back changes the game" {
   set_time_limit(120s)
   tab = open_stall("/?order=low&strokes=xA-xE")
-  tab.click("Menu")
-  tab.click(css(".dish:first-child"))
+  pick(tab, dish("Plain, for two"))
   for mark in ["A", "E"] { chop(tab, mark) }
   tab.click(beat(1))
   tab.click(beat(2))
@@ -223,7 +225,7 @@ test "while the offer is open, Enter presses the button that has the focus, what
 
 test "an Enter that's held after it has pressed a button doesn't go on to play the hint" {
   set_time_limit(120s)
-  (opener, button) = each((beat(1), beat(1)), ("Menu", css(".dish.current")))
+  (opener, button) = each((beat(1), beat(1)), ("Menu", current_dish()))
   tab = open_stall("/?order=egg&strokes=sC2")
   tab.press("h")
   tab.click(opener)
