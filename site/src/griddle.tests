@@ -1,13 +1,13 @@
 import ./grid { squares }
-import ./helpers { laid, moves }
+import ./orders { lay, steps }
 
 fn play(layout: Str, played: Str) -> Text {
-  left = laid(layout).after_all(moves(played)).pieces
+  left = lay(:low, layout).after_all(steps(played)).pieces
   left.map(piece => "{piece.ingredient.name} {piece.bites} {piece.square.name()}").join(", ")
 }
 
 fn heats(layout: Str, played: Str) -> List<Int> {
-  laid(layout).after_all(moves(played)).pieces.map(piece => piece.heat)
+  lay(:low, layout).after_all(steps(played)).pieces.map(piece => piece.heat)
 }
 
 test "a chop halves what's on its line, and the halves fall on either side" {

@@ -1,14 +1,14 @@
 import random
 import ./daily
-import ./helpers { dated, moves }
+import ./helpers { dated }
 import ./notation { write_strokes }
-import ./orders { menu }
+import ./orders { menu, steps }
 import ./par { Course, fewest_strokes }
 
 test "doing as the hints say serves any order, after a stroke of the player's own" {
   set_time_limit(120s)
   order = menu[each(0..menu.size)]
-  var played = order.recipe[..order.par() / 2] + moves("s41")
+  var played = order.recipe[..order.par() / 2] + steps("s41")
   for _ in 0..=order.par() {
     if order.is_served_by(played) { break }
     match for_game(order, played) {
@@ -21,8 +21,8 @@ test "doing as the hints say serves any order, after a stroke of the player's ow
 }
 
 test "a finish that isn't in the recipe is found, and burned food has none" {
-  expect for_game(menu[1], moves("sB1-sC2")) == :play(moves("x3")[0])
-  expect for_game(menu[1], moves("sC2-xA-xA-xA")) == :go_back(3)
+  expect for_game(menu[1], steps("sB1-sC2")) == :play(steps("x3")[0])
+  expect for_game(menu[1], steps("sC2-xA-xA-xA")) == :go_back(3)
 }
 
 test "off the recipe, a hint begins the shortest finish, if that's within par or three strokes" {
@@ -43,7 +43,7 @@ test "off the recipe, a hint begins the shortest finish, if that's within par or
 
 fn hinted(id: Str, game: Str) -> Text {
   order = menu.first_where(order => order.id == id) else panic("the test's order is misspelled")
-  match for_game(order, if game.is_empty() { [] } else { moves(game) }) {
+  match for_game(order, if game.is_empty() { [] } else { steps(game) }) {
     :play(stroke) => write_strokes([stroke])
     :go_back(count) => "undo {count}"
   }

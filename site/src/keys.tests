@@ -1,7 +1,7 @@
 import test_tabs { BrowserTab, css, wait }
 import ./orders { menu }
 import ./player {
-  chop, hold, open_stall, point, said, said_after_thought, thinking, untouched, written,
+  chop, hold, open_stall, play_hints, point, said, said_after_thought, thinking, untouched, written,
 }
 
 with test_tabs
@@ -119,12 +119,7 @@ test "a click plays its own stroke, and not the one that the keys had aimed" {
 test "H and then Enter, five times, finishes House special in par" {
   set_time_limit(120s)
   tab = open_stall("/?order=special&strokes=s32")
-  for _ in 0..5 {
-    tab.press("h")
-    expect said_after_thought(tab).starts_with("Try this")
-    tab.press("enter")
-  }
-
+  play_hints(tab, 5)
   expect said(tab) == "Served in 6 strokes, like the head cook!"
 }
 

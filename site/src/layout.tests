@@ -1,9 +1,9 @@
 import ./food { Bites, Ingredient }
-import ./helpers { laid }
+import ./orders { lay }
 
 // The largest order has 24 bites, so no heap has more pieces than that.
 test "every piece of a heap is drawn on its own square, and apart from the others" {
-  heap = List.filled(each(1..=24), laid("roti 1 B4").pieces[0])
+  heap = List.filled(each(1..=24), lay(:low, "roti 1 B4").pieces[0])
   places = arrange(heap).map(pose => pose.at)
   for i, place in places {
     expect 184.0 < place.x < 304.0 and 424.0 < place.y < 544.0
@@ -47,11 +47,11 @@ test "a big heap has a tag for each kind of piece, and shows more food than tags
 }
 
 test "so does a big heap of single bites that all differ" {
-  bite = laid("roti 1 C3").pieces[0]
+  bite = lay(:low, "roti 1 C3").pieces[0]
   expect_readable(List.filled_by(each(7..=24), heat => Piece { ..bite, heat }))
 }
 
 test "every piece of a small heap has its whole tag" {
-  heap = List.filled(each(1..=6), laid("roti 1 B4").pieces[0])
+  heap = List.filled(each(1..=6), lay(:low, "roti 1 B4").pieces[0])
   expect arrange(heap).all(pose => pose.tag_scale == 1.0)
 }

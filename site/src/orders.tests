@@ -1,5 +1,3 @@
-import ./helpers { moves }
-
 test "each recipe serves its order, on its last stroke and no sooner" {
   order = menu[each(0..menu.size)]
   for count in 0..=order.par() {
@@ -23,11 +21,11 @@ test "par earns three stars, and two strokes more still earn two" {
 
 test "a game without a stroke ends where the others serve the order" {
   plain = menu[0]
-  expect plain.game_without(moves("xA"), 0).is_empty()
-  expect plain.game_without(moves("xA-xE-xB"), 1) == moves("xA-xB")
+  expect plain.game_without(steps("xA"), 0).is_empty()
+  expect plain.game_without(steps("xA-xE-xB"), 1) == steps("xA-xB")
 
   // The sweep took the roti off column C, so the chop missed it.
-  expect plain.game_without(moves("sB1-xC-xA-xE"), 0) == moves("xC")
+  expect plain.game_without(steps("sB1-xC-xA-xE"), 0) == steps("xC")
 }
 
 // Tries each stroke but the skipped one, as a player would. A served order takes no more.

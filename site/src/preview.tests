@@ -1,10 +1,9 @@
 import test_tabs
-import ./helpers { laid, moves }
-import ./orders { menu }
+import ./orders { lay, menu, steps }
 import ./player { drawn_in_row, hold, open_stall, point }
 
 fn previewed(layout: Str, stroke: Str) -> Text {
-  shown = landings(laid(layout), moves(stroke)[0]).map(pose => pose.piece)
+  shown = landings(lay(:low, layout), steps(stroke)[0]).map(pose => pose.piece)
   shown.map(piece => "{piece.ingredient.name} {piece.bites} {piece.square.name()}").join(", ")
 }
 

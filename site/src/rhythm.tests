@@ -1,4 +1,4 @@
-import ./helpers { moves }
+import ./orders { steps }
 import ./swing
 
 test "a stroke is loudest when its blades are seen to land" {
@@ -8,7 +8,7 @@ test "a stroke is loudest when its blades are seen to land" {
 }
 
 test "each hit of a replay is played once, at any frame rate" {
-  played = moves("sC2-xC")
+  played = steps("sC2-xC")
   frames_per_bar = each(1, 4, 6, 54)
   var heard = List<Hit>()
   for frame in -frames_per_bar..3 * frames_per_bar {

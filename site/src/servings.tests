@@ -1,8 +1,8 @@
 import ./food { Bites }
-import ./helpers { laid }
+import ./orders { lay }
 
 fn with_heat(layout: Str, heat: Int) -> List<Piece> {
-  laid(layout).pieces.map(piece => Piece { ..piece, heat })
+  lay(:low, layout).pieces.map(piece => Piece { ..piece, heat })
 }
 
 const two_plates = "roti 2 A1, egg 1 A1, roti 2 E5, egg 1 E5"
@@ -34,7 +34,7 @@ test "heaps of the same size don't match if their mixtures differ" {
 }
 
 test "heaps are listed in reading order" {
-  found = heaps(laid("egg 1 A2, roti 2 E1, leek 1 A2").pieces)
+  found = heaps(lay(:low, "egg 1 A2, roti 2 E1, leek 1 A2").pieces)
   expect found.map(heap => "{heap.square.name()} {heap.pieces.size}") == ["E1 1", "A2 2"]
 }
 

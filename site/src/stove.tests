@@ -79,8 +79,7 @@ test "the offer is all on the screen and clear of the buttons, and taking it doe
   first = places(tab)
   tab.click(beat(number))
   box = tab.bounding_box(css(".offer"))
-  expect box.x >= 0.0 and box.x + box.width <= F64(width)
-  expect box.y >= 0.0 and box.y + box.height <= F64(height)
+  expect is_all_in_view(tab, css(".offer"), width, height)
   expect box == tab.bounding_box(css("#offer")) and not tab.overflows_horizontally(css(".offer"))
   expect places(tab) == first
 
