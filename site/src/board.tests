@@ -2,7 +2,7 @@ import test_tabs { BrowserTab, TestColor, wait }
 import ./grid { squares }
 import ./notation { write_strokes }
 import ./orders { menu }
-import ./player { chop, color_of, colors_at, open_stall }
+import ./player { chop, color_of, colors_at, drawn_in_row, open_stall, sweep }
 
 with test_tabs
 
@@ -89,4 +89,21 @@ test "most of what shows of a big heap is food" {
   grid = List.filled_by(169, i => (i % 13 * 8 - 48, i / 13 * 8 - 48))
   heap = grid.filter(((x, y)) => x * x + y * y <= 50 * 50).map(((x, y)) => (364 + x, 364 + y))
   expect colors_at(tab, heap).count(is_burned_food_or_carrot) * 3 > heap.size * 2
+}
+
+test "the center of the griddle glows, and its corners don't" {
+  tab = open_stall()
+  wait(500ms)
+  expect color_of(tab, "C2").r > 150
+  expect color_of(tab, "B1").r < 70 and color_of(tab, "B2").r < 70
+}
+
+test "the canvas shows the food where the strokes leave it" {
+  tab = open_stall()
+  expect drawn_in_row(tab, 3) == "C3"
+  sweep(tab, "C3", "C1")
+  chop(tab, "C")
+  expect drawn_in_row(tab, 1) == "B1 D1" and drawn_in_row(tab, 3) == ""
+  tab.click("Undo")
+  expect drawn_in_row(tab, 1) == "C1"
 }

@@ -147,3 +147,36 @@ test "a pinch plays the first finger's sweep, once that finger lifts" {
   tab.finger_up(finger: 1)
   expect written(tab) == "sB1"
 }
+
+test "a drag that goes back to where it began costs nothing" {
+  tab = open_stall()
+  hold(tab, "C3", "D3")
+  expect said(tab) == "Sweep columns C–E onto D"
+  point(tab, "C3")
+  tab.pointer_up()
+  expect said(tab) == untouched
+}
+
+test "a second finger doesn't disturb the first" {
+  tab = open_stall()
+  (x, y) = locate(tab, "C")
+  (other_x, other_y) = locate(tab, "A")
+  tab.finger_down(css("#griddle"), x, y)
+  tab.finger_down(css("#griddle"), other_x, other_y, finger: 2)
+  tab.finger_move(css("#griddle"), other_x, other_y + 200.0, finger: 2)
+  tab.finger_up(finger: 2)
+  expect said(tab) == "Chop column C"
+  tab.finger_up()
+  expect said(tab) == "Served in 1 stroke, like the head cook!"
+}
+
+test "a hint costs no stroke, and lasts until the griddle changes" {
+  tab = open_stall()
+  tab.click("Hint")
+  expect said(tab) == "Try this: Chop column C." and tab.count(css(".beat")) == 0
+  chop(tab, "A")
+  expect said(tab) == "It's all cooked. Now make 2 matching heaps."
+  for _ in 0..4 { chop(tab, "A") }
+  tab.click("Hint")
+  expect said_after_thought(tab) == "No quick finish from here. Undo 5 strokes and ask again."
+}

@@ -1,163 +1,71 @@
-import test_tabs { BrowserTab, becomes_true, css, role, wait }
+// Serving, Undo, Start over, and what's saved. Taking a stroke out is in take_out.tests.
+import clock { FakeClock }
+import test_tabs { BrowserTab, css }
+import ./daily
+import ./helpers { dated }
+import ./notation { write_strokes }
+import ./orders { menu }
 import ./player {
-  beat, calendar_day, chop, dish, drawn_in_row, drawn_stars, open_stall, pick, said,
-  said_after_thought, standing, sweep, wait_until, written,
+  calendar_day, chop, dish, notices, open_stall, pick, play_hints, point, said, standing, sweep,
+  untouched, wait_until, written,
 }
 
 with test_tabs
 
-test "strokes that would now come after the serving one go too, and one Undo brings them back" {
-  set_time_limit(120s)
-  tab = open_stall("/?order=plain&strokes=sB1-xC-xA-xE")
-  tab.press_in(beat(1), "delete")
-  expect written(tab) == "xC" and said(tab) == "Served in 1 stroke, like the head cook!"
-  expect tab.stored(:local, "scores") == `{"fewest":{"plain":1}}`
-  wait(1500ms)
-  expect drawn_stars(tab) == 3
-  expect becomes_true(5s, () => tab.texts(css(".sounding")) == ["C"])
-  tab.press("z")
-  expect written(tab) == "sB1-xC-xA-xE" and tab.count(css(".sounding")) == 0
-}
-
-test "one Undo puts back all that the page showed, whichever stroke was taken out" {
-  set_time_limit(120s)
-  game = each("special&strokes=sB1-xE-s32-xC", "carrot&strokes=sB1-sC2-s21-xC")
-  tab = open_stall("/?order={game}")
-  first = tab.screen()
-  for number in 1..=4 {
-    tab.press_in(beat(number), "delete")
-    expect tab.count(css(".beat")) == 3
-    tab.press("z")
-    expect tab.screen() == first
-  }
-}
-
-test "serving by taking a stroke out doesn't replace a better score" {
-  tab = open_stall("/?order=plain&strokes=xA-xA-xC")
-  tab.store(:local, "scores", `{"fewest":{"plain":1}}`)
-  tab.press_in(beat(1), "delete")
-  expect said(tab) == "Served in 2 strokes. The head cook takes 1."
-  expect tab.stored(:local, "scores") == `{"fewest":{"plain":1}}`
-}
-
-test "a day that has counted still does, whatever is taken out once it has ended" {
-  set_time_limit(120s)
-  tab = open_stall("/?order=2027-03-01&strokes=sC2-x1-xC-s31")
-  tab.press_in(beat(2), "delete")
-  tab.press("z")
-  wait_until(tab, "2027-03-02T09:00:00Z")
-  for left in ["sC2-xC-s31", "sC2-s31"] {
-    tab.press_in(beat(2), "delete")
-    expect written(tab) == left and standing(tab) == "☆☆☆, 1 day, ★ 3, 0 of 36 stars"
-  }
-}
-
-test "tomorrow's order, served by taking a stroke out, joins the streak when its day comes" {
-  set_time_limit(120s)
-  tab = open_stall("/?order=2027-03-02&strokes=x1-sD2-sC1-xC-x4")
-  tab.press_in(beat(1), "delete")
-  expect standing(tab) == "☆☆☆, 0 days, ★ 3, 0 of 36 stars"
-  wait_until(tab, "2027-03-02T09:00:00Z")
-  expect standing(tab) == "★★★, 1 day, ★ 3, 0 of 36 stars"
-}
-
-fn click_out(tab: BrowserTab, number: Int) {
-  tab.click(beat(number))
-  tab.click("Take out")
-}
-
-test "the heat is as if the stroke had never been played, and a reload keeps it so" {
-  set_time_limit(120s)
-  tab = open_stall("/?order=carrot&strokes=sB1-sC2-x1-s21")
-  expect said(tab) == "Aiyo! Burned leek can't be served. Undo, or start over."
-  click_out(tab, 3)
-  for _ in 0..2 {
-    expect tab.texts(css(".heap h3, .heap b")) == ["C2", "8 roti", "2 leek", "4 carrot"]
-    for row, heat in ["1 step", "2 steps", "3 steps"] {
-      expect tab.name_of(css(".heap li:nth-child({row + 1}) [role=img]")) == "{heat} of heat"
-    }
-
-    expect tab.is_visible("Nothing burned")
-    tab.reload()
-  }
-
+test "one chop serves the first order, and then the blades rest" {
+  tab = open_stall()
+  point(tab, "C")
+  expect said(tab) == "Chop column C" and not tab.is_visible("Next order")
   chop(tab, "C")
-  expect said(tab) == "Served in 4 strokes, like the head cook!"
+  chop(tab, "B")
+  expect said(tab) == "Served in 1 stroke, like the head cook!"
+  tab.click("Next order")
+  expect said(tab) == untouched and tab.is_disabled("Undo")
 }
 
-test "taking a stroke out during a replay can better a score, and unserving doesn't lose it" {
-  set_time_limit(120s)
-  tab = open_stall("/?order=egg")
-  chop(tab, "A")
-  sweep(tab, "A3", "C3")
-  chop(tab, "C")
-  expect written(tab) == "xA-sC2-xC" and tab.texts(css(".total")) == ["★ 2"]
-  expect becomes_true(5s, () => tab.count(css(".sounding")) == 1)
-  click_out(tab, 1)
-  expect said(tab) == "Served in 2 strokes, like the head cook!" and tab.is_visible("Replay")
-  expect tab.count(css(".sounding")) == 0 and tab.texts(css(".total")) == ["★ 3"]
-  expect becomes_true(5s, () => tab.texts(css(".sounding")) == ["C"])
-  click_out(tab, 1)
-  expect written(tab) == "xC" and tab.is_visible("Hint") and not tab.is_visible("Share")
-  expect drawn_in_row(tab, 3) == "A3 E3" and tab.count(css(".sounding")) == 0
-  expect tab.stored(:local, "scores") == `{"fewest":{"egg":2}}`
-}
-
-test "on a phone, taking a stroke out serves a daily order, whose day counts if it hasn't ended" {
-  set_time_limit(120s)
-  (now, earned) = each(
-    ("2027-03-01T10:00:00Z", "★★★, 1 day, ★ 3, 0 of 36 stars"),
-    ("2027-03-02T10:00:00Z", "☆☆☆, 0 days, ★ 3, 0 of 36 stars"),
-  )
-
-  tab = open_stall("/?order=2027-03-01&strokes=sC2-x1-xC-s31", screen: (360, 740), has_touch: true)
-  wait_until(tab, now)
-  tab.tap(beat(2))
-  tab.tap("Take out")
-  expect said(tab) == "Served in 3 strokes, like the head cook!" and tab.is_visible("Challenge")
-  expect standing(tab) == earned
-  tab.tap("Undo")
-  expect said(tab) == "Aiyo! Burned chili can't be served. Undo, or start over."
-  expect standing(tab) == earned
-}
-
-test "an Undo that makes the order served again earns nothing" {
-  (id, game, left) = each(("egg", "sC2-xC", "sC2"), ("2027-03-01", "sC2-xC-s31", "sC2-s31"))
-  tab = open_stall("/?order={id}&strokes={game}")
-  click_out(tab, 2)
-  expect written(tab) == left and not tab.is_visible("Share")
-  tab.click("Undo")
-  expect written(tab) == game and tab.is_visible("Share") and tab.stored_keys(:local).is_empty()
-}
-
-test "taking a stroke out is no step for Back" {
-  set_time_limit(120s)
-  tab = open_stall("/?order=low&strokes=s32")
-  pick(tab, dish("Plain, for two"))
-  for mark in ["A", "E"] { chop(tab, mark) }
-  click_out(tab, 1)
-  tab.back()
-  expect tab.is_visible("Low on gas") and written(tab) == "s32"
-  tab.forward()
-  expect tab.is_visible("Plain, for two") and written(tab) == "xE"
-}
-
-test "a hint doesn't say to undo when that would bring back a stroke that was taken out" {
-  set_time_limit(120s)
-  tab = open_stall("/?order=plain&strokes=xB-xA-xA-xA-xA-xA")
-  click_out(tab, 1)
-  tab.press("h")
-  expect said_after_thought(tab)
-    == "No quick finish from here. Take out the last 5 strokes and ask again."
-  tab.focus(beat(5))
-  for _ in 0..5 { tab.press("delete") }
-  tab.press("h")
-  expect said(tab) == "Try this: Chop column C."
-
-  // Undo can take off the strokes that have been played since.
+test "a burn can be undone, and so can starting over" {
+  tab = open_stall()
   for _ in 0..5 { chop(tab, "A") }
-  tab.press("h")
-  expect said_after_thought(tab) == "No quick finish from here. Undo 5 strokes and ask again."
+  expect said(tab) == "Aiyo! Burned roti can't be served. Undo, or start over."
+  tab.click("Start over")
+  expect said(tab) == untouched
+  tab.click("Undo")
+  tab.click("Undo")
+  expect said(tab) == "It's all cooked. Now make 2 matching heaps."
+}
+
+test "a daily order is hinted, undone, reloaded and replayed, and then offers the menu" {
+  set_time_limit(120s)
+  tab = open_stall("/?order=today")
+  play_hints(tab, 2)
+  tab.reload()
+  tab.click("Undo")
+  expect tab.count(css(".beat")) == 1
+  play_hints(tab, 2)
+  expect said(tab) == "Served in 3 strokes, like the head cook!"
+  tab.click("Replay")
+  expect tab.is_visible("Stop") and not tab.is_visible("Next order")
+  tab.click("Open menu")
+  expect tab.is_visible("Tonight's orders")
+}
+
+test "two tabs that cook at once both keep their scores" {
+  (one, other) = (open_stall(), open_stall())
+  pick(other, dish("Egg kottu"))
+  sweep(other, "A3", "C3")
+  chop(one, "C")
+  chop(other, "C")
+  expect one.texts(css(".total")) == ["★ 6"] and other.texts(css(".total")) == ["★ 6"]
+}
+
+test "scores that can't be read don't stop the game, or the next score" {
+  tab = open_stall()
+  tab.store(:local, "scores", "burnt")
+  tab.reload()
+  expect tab.is_visible("Order 1 of 12") and tab.texts(css(".total")) == ["★ 0"]
+  chop(tab, "C")
+  tab.reload()
+  expect tab.texts(css(".total")) == ["★ 3"]
 }
 
 test "a daily order that's served over par has the same score wherever it's shown or kept" {
@@ -184,4 +92,87 @@ test "a returning player's scores and counted days are read as they were kept" {
   tab.visit("/")
   expect tab.is_visible("Egg kottu") and tab.texts(css(".total")) == ["★ 3"]
   expect standing(tab) == "★★☆, 2 days, ★ 4, 3 of 36 stars"
+}
+
+// Follows a link that's one stroke short of serving a day of March, and plays that stroke.
+fn serve(tab: BrowserTab, day_of_march: Int) {
+  day = dated("2027-03-0{day_of_march}")
+  recipe = daily.order_on(day).recipe
+  tab.visit("/?order={day}&strokes={write_strokes(recipe[..recipe.size - 1])}")
+  play_hints(tab, 1)
+}
+
+test "a day counts only if its order is served before it ends" {
+  set_time_limit(120s)
+  tab = open_stall()
+  for day in 1..=3 {
+    serve(tab, day)
+    wait_until(tab, "2027-03-0{day + 1}T09:00:00Z")
+  }
+
+  expect standing(tab) == "☆☆☆, 3 days, ★ 9, 0 of 36 stars"
+  serve(tab, 2)
+  expect standing(tab) == "☆☆☆, 3 days, ★ 9, 0 of 36 stars"
+  wait_until(tab, "2027-03-05T09:00:00Z")
+  expect standing(tab) == "☆☆☆, 0 days, ★ 9, 0 of 36 stars"
+  serve(tab, 4)
+  expect standing(tab) == "☆☆☆, 0 days, ★ 12, 0 of 36 stars"
+  serve(tab, 5)
+  expect standing(tab) == "★★★, 1 day, ★ 15, 0 of 36 stars"
+  serve(tab, 6)
+  expect standing(tab) == "★★★, 1 day, ★ 18, 0 of 36 stars"
+  wait_until(tab, "2027-03-06T09:00:00Z")
+  expect standing(tab) == "★★★, 2 days, ★ 18, 0 of 36 stars"
+}
+
+test "a served daily game that's opened, reloaded or come back to earns nothing" {
+  set_time_limit(120s)
+  recipe = write_strokes(daily.order_on(dated("2027-03-01")).recipe)
+  tab = open_stall("/?order=today&strokes={recipe}")
+  tab.reload()
+  tab.click("Start over")
+  tab.click("Undo")
+  pick(tab, dish("House special"))
+  tab.back()
+  expect tab.is_visible("Replay") and standing(tab) == "☆☆☆, 0 days, ★ 0, 0 of 36 stars"
+}
+
+test "two tabs that serve different days both keep their stars and their days" {
+  set_time_limit(120s)
+  (one, other) = (open_stall("/?order=2027-03-01"), open_stall("/?order=2027-03-02"))
+  play_hints(other, 3)
+  play_hints(one, 3)
+  play_hints(other, 1)
+  other.hide()
+  wait_until(one, "2027-03-02T09:00:00Z")
+  expect standing(one) == "★★★, 2 days, ★ 6, 0 of 36 stars"
+}
+
+// Stores their scores as the page did before there were daily orders.
+fn serve_all_twelve(tab: BrowserTab) {
+  pars = menu.map(order => "\"{order.id}\":{order.par()}").join(",")
+  tab.store(:local, "scores", "\{\"fewest\":\{{pars}}}")
+}
+
+test "a player who served all twelve before there were daily orders keeps them, and gets today's" {
+  set_time_limit(120s)
+  tab = open_stall()
+  serve_all_twelve(tab)
+  for (address, notice_count) in [
+    ("/", 0), ("/?strokes=xC", 0), ("/?order=2027-03-03&strokes=xC", 1),
+  ] {
+    tab.visit(address)
+    expect (tab.address(), notices(tab).size) == ("/?order=2027-03-01&strokes=", notice_count)
+    expect tab.texts(css(".total")) == ["★ 36"]
+  }
+}
+
+const last_day_of_2026 = 1_798_707_600_000
+
+test "such a player gets the first order if the clock is before 2027"
+    with Clock = FakeClock { ms: last_day_of_2026 } {
+  tab = open_stall()
+  serve_all_twelve(tab)
+  tab.visit("/")
+  expect tab.address() == "/?order=plain&strokes="
 }
