@@ -1,5 +1,6 @@
 // The order for each date. They're looked up in a book and not worked out, so they open at once and
 // are the same for everyone.
+import time { Date }
 import ./days { Day }
 import ./food { Ingredient }
 import ./grid { Flame }
@@ -25,12 +26,17 @@ table note_for(flame: Flame) -> Str {
   :high   => "The flame is roaring, and all nine inner squares are hot."
 }
 
+// A daily order is named by its date, as in 2027-03-01.
+pub fn id_of(day: Day) -> Text { "{day}" }
+
+pub fn day_named(id: Str) -> Day? { Day.of(try Date.parse(id)) }
+
 pub fn order_on(day: Day) -> Order {
   page = days.page_of(day)
   [plates, flame, layout, recipe] = pages[page].split(';').list() else panic("a page is torn")
   start = orders.lay(Flame.from_name(flame) else panic("a page's flame is misspelled"), layout)
   Order {
-    id: "{day}",
+    id: id_of(day),
     title: "{dish_of(start.pieces)} for {guests[page % guests.size]}",
     note: note_for(start.flame),
     plates: plates.to_int() else panic("a page's plates are misspelled"),

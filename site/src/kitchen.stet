@@ -12,8 +12,8 @@ import ./strokes { Stroke }
 import ./swing { Swing }
 import ./wall_clock
 
-live saved = storage.slot("scores", Scores {})
-pub live best = @saved.value
+live saved_scores = storage.slot("scores", Scores {})
+pub live all_scores = @saved_scores.value
 
 // These have their own slot, or a tab that's been open since before them would drop them.
 live saved_days = storage.slot("counted-days", CountedDays {})
@@ -33,7 +33,7 @@ tested claim @order.until_served(@played) == @played
 
 // What opens when the address doesn't say. A clock that's set before 2027 has no order for today.
 fn first_choice() -> Choice {
-  if @best.first_unserved() is some(index) { return :listed(index) }
+  if @all_scores.first_unserved() is some(index) { return :listed(index) }
   if Day.of(wall_clock.today()) is some(day) { :daily(day) } else { :listed(0) }
 }
 
@@ -49,7 +49,7 @@ pub fn strike(stroke: Stroke) {
   stage.begin(Swing { before: @griddle, stroke })
   @history.record(@played)
   @played.push(stroke)
-  if @is_served { save_score(@order.id, @played.size) }
+  if @is_served { record_serving() }
 }
 
 pub fn take_out(index: Int) {
@@ -58,12 +58,19 @@ pub fn take_out(index: Int) {
   stage.clear()
   if not @is_served { return }
   stage.replay_after_plating()
-  save_score(@order.id, @played.size)
+  record_serving()
 }
 
-fn save_score(id: Str, stroke_count: Int) {
-  @saved.change(it => it.record(id, stroke_count))
-  :daily(day) = @choice else return
+fn record_serving() {
+  save_score(@choice, @played.size)
+  if @choice is :daily(day) { count_day(day) }
+}
+
+fn save_score(served: Choice, stroke_count: Int) {
+  @saved_scores.change(it => it.record(served, stroke_count))
+}
+
+fn count_day(day: Day) {
   today = wall_clock.today()
   @saved_days.change(it => it.record_serving(day, today))
 }

@@ -4,6 +4,7 @@ import time { Date }
 import unicode
 import url
 import ./choices { Choice }
+import ./daily
 import ./days { Day }
 import ./notation { write_stroke }
 import ./orders { Order, menu }
@@ -72,8 +73,8 @@ fn words_of(written: Str) -> List<Str> {
 fn find_order(name: Str, today: Date) -> Choice? {
   id = without_ending(name)
   if menu.find_where(order => order.id == id) is some(index) { return :listed(index) }
-  date = if id == "today" { today } else { try Date.parse(id) }
-  :daily(try Day.of(date))
+  day = if id == "today" { Day.of(today) } else { daily.day_named(id) }
+  :daily(try day)
 }
 
 fn read_link(name: Str, written: Str, today: Date) -> Link {

@@ -9,11 +9,12 @@ import ./kitchen
 import ./meter { Swatch }
 import ./month_page { MonthPage }
 import ./orders { Order, menu }
+import ./stars
 import ./wall_clock
 
 var is_open = false
 
-live stars = menu.sum(order => kitchen.best.stars(order))
+live total = kitchen.all_scores.listed_stars()
 
 pub fn open() { @is_open = true }
 
@@ -31,12 +32,12 @@ pub view MenuCard() {
   <button aria-label="Menu" on.click={open()}>
     <Icon name={icons.utensils}/>
     <span class="wide-only">"Menu"</span>
-    <span class="total">"★ {@stars}"</span>
+    <span class="total">"★ {@total}"</span>
   </button>
   if @is_open {
     <DialogFrame title="Tonight's orders" on.close={@is_open = false}>
       <DailyOrders/>
-      <hgroup><h3>"The twelve"</h3><p>"{@stars} of {3 * menu.size} stars"</p></hgroup>
+      <hgroup><h3>"The twelve"</h3><p>"{@total} of {stars.most * menu.size} stars"</p></hgroup>
       <div class="dishes">
         for index, order in menu { <Dish index={index} order={order}/> }
       </div>
@@ -70,7 +71,7 @@ view DailySection(today: Day) {
         <div>
           <dt>"Streak"</dt><dd>{kitchen.counted_days.streak(today).with_noun("day", "days")}</dd>
         </div>
-        <div><dt>"Daily stars"</dt><dd>"★ {kitchen.best.daily_stars()}"</dd></div>
+        <div><dt>"Daily stars"</dt><dd>"★ {kitchen.all_scores.daily_stars()}"</dd></div>
       </dl>
     </div>
     <MonthPage today={today} on.choose={choose(:daily(value.0), value.1)}/>
@@ -87,7 +88,7 @@ view TodaysDish(today: Day) {
   >
     <span class="date">"Today, {days.with_weekday(today)}"</span>
     <b>{@order.title}</b>
-    <Particulars order={@order}/>
+    <Particulars choice={:daily(today)} order={@order}/>
   </button>
 }
 
@@ -98,21 +99,19 @@ view Dish(index: Int, order: Order) {
     on.click={choose(:listed(index), event)}
   >
     <b>"{index + 1}. {order.title}"</b>
-    <Particulars order={order}/>
+    <Particulars choice={:listed(index)} order={order}/>
   </button>
 }
 
-view Particulars(order: Order) {
-  live earned = kitchen.best.stars(order)
+view Particulars(choice: Choice, order: Order) {
+  live earned = kitchen.all_scores.stars(choice)
 
   <small>
     "{order.plates} plates · par {order.par()}"
-    if kitchen.best.fewest.get(order.id) is some(count) { " · best {count}" }
+    if kitchen.all_scores.best(choice) is some(count) { " · best {count}" }
   </small>
   <span class="mix">
     for share in order.shares() { <Swatch ingredient={share.ingredient}/> }
-    <span class="stars" role="img" aria-label={@earned.with_noun("star", "stars")}>
-      "{"★".repeat(@earned)}{"☆".repeat(3 - @earned)}"
-    </span>
+    <span class="stars" role="img" aria-label={stars.in_words(@earned)}>{stars.row(@earned)}</span>
   </span>
 }

@@ -4,6 +4,7 @@ import time { Date }
 import widgets/list_keys
 import ./days { Day, first_day }
 import ./kitchen
+import ./stars
 
 // The nearest day that the calendar offers.
 fn within_reach(date: Date?, today: Day) -> Day {
@@ -88,18 +89,16 @@ pub view MonthPage(today: Day, on.choose: (Day, PointerEvent)) {
 }
 
 view DayButton(day: Day, ...button) {
-  live earned = kitchen.best.stars_on(day)
+  live earned = kitchen.all_scores.stars(:daily(day))
 
   <button
     id="day-{day.day}"
     class="plain day"
     class.current={kitchen.choice == :daily(day)}
-    aria-label="{days.with_weekday(day)}, {@earned.with_noun("star", "stars")}"
+    aria-label="{days.with_weekday(day)}, {stars.in_words(@earned)}"
     ...
   >
     "{day.day}"
-    <span class="earned" class.some={@earned > 0}>
-      "{"★".repeat(@earned)}{"☆".repeat(3 - @earned)}"
-    </span>
+    <span class="earned" class.some={@earned > 0}>{stars.row(@earned)}</span>
   </button>
 }

@@ -74,19 +74,6 @@ pub fn Order.game_without(self, played: [Stroke], index: Int) -> List<Stroke> {
   game
 }
 
-pub fn Order.stars_for(self, stroke_count: Int) -> Int {
-  spec over_par = stroke_count - @recipe.size
-  claim (result == 3) == (over_par <= 0)
-  claim (result == 2) == (1 <= over_par <= 2)
-  claim (result == 1) == (over_par > 2)
-
-  stars_at(@par(), stroke_count)
-}
-
-pub fn stars_at(par: Int, stroke_count: Int) -> Int {
-  if stroke_count <= par { 3 } else if stroke_count <= par + 2 { 2 } else { 1 }
-}
-
 pub fn lay(flame: Flame, layout: Str) -> Griddle {
   Griddle(flame, notation.read_pieces(layout) else panic("an order's pieces are misspelled"))
 }

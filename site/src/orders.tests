@@ -15,10 +15,6 @@ test "a served heap holds just the shares that its order lists" {
 
 test "no two orders share an id" { expect Set.of(menu.map(order => order.id)).size == menu.size }
 
-test "par earns three stars, and two strokes more still earn two" {
-  expect [2, 3, 4, 5, 50].map(count => menu[1].stars_for(count)) == [3, 2, 2, 1, 1]
-}
-
 test "a game without a stroke ends where the others serve the order" {
   plain = menu[0]
   expect plain.game_without(steps("xA"), 0).is_empty()

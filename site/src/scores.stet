@@ -1,13 +1,15 @@
 // The fewest strokes in which each order has been served, by the order's id.
 import json { Json }
-import time { Date }
-import ./days { Day }
-import ./orders { Order, menu }
+import ./choices { Choice }
+import ./daily
+import ./orders { menu }
+import ./stars
 
 pub data Scores { fewest: Map<Text, Int> = Map() }
 Scores is Json
 
-pub fn Scores.record(edit self, id: Str, stroke_count: Int) {
+pub fn Scores.record(edit self, choice: Choice, stroke_count: Int) {
+  spec id = choice.id()
   claim @fewest.get(id) == min(stroke_count, (old @fewest).get(id) else stroke_count)
 
   // Playing again never costs anyone a score.
@@ -18,25 +20,26 @@ pub fn Scores.record(edit self, id: Str, stroke_count: Int) {
     if other != id { @fewest.get(other) == (old @fewest).get(other) }
   }
 
-  @fewest[id] = min(stroke_count, @fewest.get(id) else stroke_count)
+  @fewest[choice.id()] = min(stroke_count, @best(choice) else stroke_count)
 }
 
-pub fn Scores.stars(self, order: Order) -> Int {
-  claim match @fewest.get(order.id) {
-    some(count) => result == order.stars_for(count)
+pub fn Scores.best(self, choice: Choice) -> Int? { @fewest.get(choice.id()) }
+
+pub fn Scores.stars(self, choice: Choice) -> Int {
+  claim match @fewest.get(choice.id()) {
+    some(count) => result == stars.earned(choice.par(), count)
     none => result == 0
   }
 
-  @fewest.get(order.id).map(count => order.stars_for(count)) else 0
+  @best(choice).map(count => stars.earned(choice.par(), count)) else 0
 }
 
-// A day's par is known without opening its order, which keeps years of scores quick to add up.
-pub fn Scores.stars_on(self, day: Day) -> Int {
-  @fewest.get("{day}").map(count => orders.stars_at(days.par_on(day), count)) else 0
+pub fn Scores.listed_stars(self) -> Int {
+  List.filled_by(menu.size, index => @stars(:listed(index))).sum()
 }
 
 pub fn Scores.daily_stars(self) -> Int {
-  @fewest.keys().filter_map(id => Day.of(try Date.parse(id))).sum(day => @stars_on(day))
+  @fewest.keys().filter_map(daily.day_named).sum(day => @stars(:daily(day)))
 }
 
 // The place on the menu of the first order that's still to be served.

@@ -1,6 +1,7 @@
 // Copies a link or a challenge for a friend, and says whether that worked.
 import browser
 import widgets/toasts
+import ./daily
 import ./days { Day }
 import ./link_form
 
@@ -30,7 +31,7 @@ pub action challenge(day: Day, best: Int) {
   skip if running
 
   score = "{best.with_noun("stroke", "strokes")}, par {days.par_on(day)}"
-  link = "{window.location.origin}{window.location.pathname}{link_form.for_order("{day}")}"
+  link = "{window.location.origin}{window.location.pathname}{link_form.for_order(daily.id_of(day))}"
   await copy_and_tell(:challenge, "Kottu for {days.in_words(day)}: {score}. {link}")
 }
 

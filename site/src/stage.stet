@@ -8,6 +8,7 @@ import ./replay { Replay, bar_seconds }
 import ./rhythm
 import ./servings
 import ./sound
+import ./stars
 import ./swing { Swing }
 
 const swing_seconds = 0.6
@@ -108,8 +109,8 @@ fn still_scene() -> Scene {
 
 fn service(age: F64) -> Service? {
   if not @shows_plates { return none }
-  stars = kitchen.order.stars_for(kitchen.played.size)
-  Service { heaps: servings.heaps(kitchen.griddle.pieces), stars, age }
+  earned = stars.earned(kitchen.choice.par(), kitchen.played.size)
+  Service { heaps: servings.heaps(kitchen.griddle.pieces), stars: earned, age }
 }
 
 fn wanted_blade(side: Hand, under_way: Swing?) -> Blade {

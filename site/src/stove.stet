@@ -60,7 +60,7 @@ view ServedControls() {
     }
   </button>
   <button on.click={sharing.share()}><Icon name={icons.link}/>"Share"</button>
-  if kitchen.choice is :daily(day) and kitchen.best.fewest.get(kitchen.order.id) is some(best) {
+  if kitchen.choice is :daily(day) and kitchen.all_scores.best(kitchen.choice) is some(best) {
     <button on.click={sharing.challenge(day, best)}><Icon name={icons.swords}/>"Challenge"</button>
   }
   if kitchen.choice is :listed(index) and index + 1 < menu.size {
