@@ -3,8 +3,8 @@ import icons { Icon }
 import widgets/toasts
 import widgets/tooltips
 import ./address  // Nothing calls it, but its tasks start with the page.
+import ./aiming
 import ./click_shield { ClickShield }
-import ./hand
 import ./heap_list { HeapList }
 import ./help { Help }
 import ./keys
@@ -36,7 +36,7 @@ claim never uses steel.paint_landings except [scene.paint_cooking]
 // Only playing a stroke or taking one out earns a star or a counted day, so a link or Undo can't.
 claim never uses scores.Scores.record except [kitchen.strike, kitchen.take_out]
 claim never uses streaks.CountedDays.record_serving except [kitchen.strike, kitchen.take_out]
-claim never uses kitchen.strike except [hand.release, hand.strike_poised]
+claim never uses kitchen.strike except [aiming.release, aiming.strike_poised]
 claim never uses kitchen.take_out except [tally.take_out]
 
 // How far down the page the window reaches. The page never gets shorter than this, since the

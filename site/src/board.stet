@@ -1,6 +1,6 @@
 // The canvas that shows the griddle.
 import browser
-import ./hand
+import ./aiming
 import ./paint/scene
 import ./stage
 
@@ -32,12 +32,12 @@ pub view Board() {
     id="griddle"
     role="img"
     aria-label="The griddle"
-    class.aiming={hand.aim is not none}
-    on.pointerdown={hand.press(event)}
-    on.pointermove={hand.follow(event)}
-    on.pointerup={hand.release(event)}
-    on.pointercancel={hand.interrupt(event)}
-    on.pointerleave={hand.leave()}
+    class.aiming={aiming.aim is not none}
+    on.pointerdown={aiming.press(event)}
+    on.pointermove={aiming.follow(event)}
+    on.pointerup={aiming.release(event)}
+    on.pointercancel={aiming.interrupt(event)}
+    on.pointerleave={aiming.leave()}
     on.mount={await animate(element)}
   ></canvas>
 }

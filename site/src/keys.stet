@@ -1,13 +1,13 @@
 // Playing from the keyboard.
 import widgets/shortcuts { Command }
+import ./aiming
 import ./grid { Line, lines }
-import ./hand
 import ./kitchen
 import ./tally
 
 pub type Wish = aim(Line) | strike | cancel | undo | start_over | hint
 
-const aiming: List<Command<Wish>> = lines.map(line => Command {
+const aiming_commands: List<Command<Wish>> = lines.map(line => Command {
   id: Wish.aim(line),
   label: "Aim at {line.name()}",
   keys: line.mark().lower_ascii(),
@@ -25,9 +25,9 @@ pub const listed: List<Command<Wish>> = [
 var listener = shortcuts.Listener()
 
 // Enter is left for the button that has the focus, unless the blades hover and there's no offer.
-live commands = aiming + listed.filter(command => match command.id {
-  :strike => hand.poised is not none and tally.offered is none
-  :cancel => hand.can_put_down or tally.offered is not none
+live commands = aiming_commands + listed.filter(command => match command.id {
+  :strike => aiming.poised is not none and tally.offered is none
+  :cancel => aiming.can_put_down or tally.offered is not none
   else => true
 })
 
@@ -44,11 +44,11 @@ pub fn press(event: KeyEvent) {
   }
 
   match wish {
-    :aim(line) => hand.aim_at(line)
-    :strike => hand.strike_poised()
-    :cancel => hand.put_down()
+    :aim(line) => aiming.aim_at(line)
+    :strike => aiming.strike_poised()
+    :cancel => aiming.put_down()
     :undo => kitchen.take_back()
     :start_over => kitchen.start_over()
-    :hint => hand.ask_for_hint()
+    :hint => aiming.ask_for_hint()
   }
 }

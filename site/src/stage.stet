@@ -1,6 +1,6 @@
 // All that moves. It only follows the game, so no stroke ever waits for an animation.
+import ./aiming
 import ./blades { Blade, Hand }
-import ./hand
 import ./kitchen
 import ./paint/plates { Service }
 import ./paint/scene { Scene }
@@ -88,7 +88,7 @@ fn moving_scene() -> Scene {
   Scene {
     griddle: kitchen.griddle,
     swing: @swinging,
-    aim: if @swinging is none { hand.poised } else { none },
+    aim: if @swinging is none { aiming.poised } else { none },
     blades: @held,
     service: service(@plated_seconds),
     seconds: @seconds,
@@ -115,7 +115,7 @@ fn service(age: F64) -> Service? {
 
 fn wanted_blade(side: Hand, under_way: Swing?) -> Blade {
   if under_way is some(swung) { return swung.blade(side) }
-  if hand.poised is some(stroke) {
+  if aiming.poised is some(stroke) {
     blades.in_stroke(side, stroke, 0.0)
   } else {
     blades.at_rest(side)

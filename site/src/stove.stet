@@ -1,8 +1,9 @@
 // The griddle, with the advice and the buttons under it.
 import icons { Icon }
 import ./advice
+import ./aiming
 import ./board { Board }
-import ./hand
+import ./head_cook
 import ./kitchen
 import ./menu_card
 import ./orders { menu }
@@ -12,11 +13,11 @@ import ./tally { Tally }
 
 live message = if kitchen.is_served {
   advice.on_served(kitchen.order, kitchen.played.size)
-} else if hand.aim is some(stroke) {
+} else if aiming.aim is some(stroke) {
   advice.on_aim(kitchen.griddle, stroke)
-} else if hand.hint is some(hint) {
+} else if head_cook.hint is some(hint) {
   advice.on_hint(hint, count => kitchen.undo_takes_off(count))
-} else if hand.is_awaiting_hint {
+} else if head_cook.is_thinking {
   "The head cook is thinking…"
 } else if kitchen.played.is_empty() {
   "Tap a mark on the rim to chop. Drag across the iron to sweep."
@@ -46,7 +47,7 @@ view Controls() {
     if kitchen.is_served {
       <ServedControls/>
     } else {
-      <button on.click={hand.ask_for_hint()}><Icon name={icons.chef_hat}/>"Hint"</button>
+      <button on.click={aiming.ask_for_hint()}><Icon name={icons.chef_hat}/>"Hint"</button>
     }
   </div>
 }

@@ -1,9 +1,8 @@
 // The stroke that's being lined up, and hasn't been played yet.
-import worker
 import ./click_shield
 import ./gestures
 import ./grid { Line }
-import ./hints { Hint }
+import ./head_cook
 import ./kitchen
 import ./layout { Point, size }
 import ./strokes { Stroke }
@@ -13,33 +12,20 @@ data Grip { pointer: Int, from: Point, griddle_top: F64 }
 var grip: Grip? = none
 var pointed: Stroke? = none
 var keyed: Stroke? = none
-pub var hint: Hint? = none
-
-pub live is_awaiting_hint = think.running
 
 // What the keys have aimed comes first, so the pointer has to be pressed to take over from them.
 pub live aim: Stroke? = if kitchen.is_served { none } else { @keyed else @pointed }
 
 // The blades hover over a hinted stroke while the player isn't aiming one.
-pub live poised: Stroke? = if @aim is none and @hint is some(:play(stroke)) { stroke } else { @aim }
+pub live poised: Stroke? = @aim else head_cook.hinted_stroke
 
-pub live can_put_down = @aim is not none or @hint is not none or @is_awaiting_hint
+pub live can_put_down = @aim is not none or head_cook.hint is not none or head_cook.is_thinking
 
+// The aim goes, or it would hide the hint.
 pub fn ask_for_hint() {
   if kitchen.is_served { return }
   let_go()
-  if @hint is none { @hint = hints.from_recipe(kitchen.order, kitchen.played) }
-  if @hint is none { think() }
-}
-
-action think() {
-  skip if running
-
-  (order, played) = (kitchen.order, kitchen.played)
-  answer = await worker.run(() => hints.for_game(order, played))
-
-  // A page that has gone offline may not get a worker, and then a short stall beats no hint.
-  @hint = answer else hints.for_game(order, played)
+  head_cook.ask()
 }
 
 // Aiming at the same line again opens the blades a step, and after the widest sweep closes them.
@@ -94,11 +80,9 @@ fn let_go() {
   @keyed = none
 }
 
-// Drops the aim and the hint, even one that's still to come.
 pub fn put_down() {
   let_go()
-  think.stop()
-  @hint = none
+  head_cook.drop_hint()
 }
 
 pub fn strike_poised() { strike(@poised) }
@@ -108,9 +92,9 @@ fn strike(chosen: Stroke?) {
   let_go()
 }
 
-// A drag or a hint for one griddle mustn't land on another, as it would after an undo.
+// A drag for one griddle mustn't land on another, as it would after an undo.
 task drop_stale_aim {
   restart on kitchen.choice, kitchen.played
 
-  put_down()
+  let_go()
 }
