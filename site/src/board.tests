@@ -1,7 +1,7 @@
 import test_tabs { BrowserTab, TestColor, wait }
 import ./grid { squares }
 import ./notation { write_strokes }
-import ./orders { menu }
+import ./orders { twelve }
 import ./player { chop, color_of, colors_at, drawn_in_row, open_stall, sweep }
 
 with test_tabs
@@ -19,7 +19,7 @@ table plate_rims(count: Int) -> List<(Int, Int)> {
 test "a served order is shown on as many plates as it has servings" {
   set_time_limit(120s)
   (index, plates) = each((1, 2), (5, 3), (4, 4), (9, 5), (7, 6))
-  tab = open_stall("/?order={menu[index].id}&strokes={write_strokes(menu[index].recipe)}")
+  tab = open_stall("/?order={twelve[index].id}&strokes={write_strokes(twelve[index].recipe)}")
   wait(1500ms)
   china = TestColor { r: 244, g: 239, b: 228, a: 255 }
   expect colors_at(tab, plate_rims(plates)) == List.filled(plates, china)

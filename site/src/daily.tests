@@ -3,7 +3,7 @@ import sha256
 import time
 import ./grid { Square }
 import ./helpers { dated }
-import ./orders { menu }
+import ./orders { twelve }
 import ./par { fewest_strokes }
 
 // The date on which a page is first used.
@@ -31,8 +31,8 @@ test "each daily order can be served in its weekday's par, and in no fewer strok
 test "each has roti and something else, for two to six plates, and is no larger than the special" {
   for page in 0..days.book_size {
     order = order_on(day_of(page))
-    shares = order.shares()
-    expect shares.size >= 2 and shares[0].ingredient == :roti and 2 <= order.plates <= 6
+    portions = order.portions()
+    expect portions.size >= 2 and portions[0].ingredient == :roti and 2 <= order.plates <= 6
     expect order.start.pieces.sum(piece => piece.bites) <= 24
   }
 }
@@ -70,12 +70,12 @@ fn shape_of(order: Order) -> Text {
 }
 
 test "no page repeats another or one of the twelve, even turned or mirrored" {
-  all = menu + List.filled_by(days.book_size, page => order_on(day_of(page)))
+  all = twelve + List.filled_by(days.book_size, page => order_on(day_of(page)))
   expect Set.of(all.map(shape_of)).size == 12 + days.book_size
 
-  turned = Order { ..menu[2], start: orders.lay(:low, "leek 2 A5, roti 8 C1, egg 4 E3") }
-  mirrored = Order { ..menu[2], start: orders.lay(:low, "roti 8 E3, egg 4 C1, leek 2 A5") }
-  expect shape_of(turned) == shape_of(menu[2]) and shape_of(mirrored) == shape_of(menu[2])
+  turned = Order { ..twelve[2], start: orders.lay(:low, "leek 2 A5, roti 8 C1, egg 4 E3") }
+  mirrored = Order { ..twelve[2], start: orders.lay(:low, "roti 8 E3, egg 4 C1, leek 2 A5") }
+  expect shape_of(turned) == shape_of(twelve[2]) and shape_of(mirrored) == shape_of(twelve[2])
 }
 
 test "any date's order is named by the date, and has its weekday's par" (drawn: u16) {
@@ -85,6 +85,6 @@ test "any date's order is named by the date, and has its weekday's par" (drawn: 
   }
 }
 
-expect dish_of(menu[1].start.pieces) == "Egg kottu"
-expect dish_of(menu[3].start.pieces) == "Leek and carrot"
-expect dish_of(menu[11].start.pieces) == "Mixed kottu"
+expect dish_of(twelve[1].start.pieces) == "Egg kottu"
+expect dish_of(twelve[3].start.pieces) == "Leek and carrot"
+expect dish_of(twelve[11].start.pieces) == "Mixed kottu"

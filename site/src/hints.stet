@@ -71,12 +71,12 @@ fn can_cook_within(griddle: Griddle, count: Int) -> Bool {
   )
 }
 
-// No piece can be served while it's more than a plate's share, and a chop only halves it.
+// No piece can be served while it's more than a plate's portion, and a chop only halves it.
 fn chops_needed(griddle: Griddle, plates: Int) -> Int {
   var chops = 0
   for piece in griddle.pieces {
-    share = amount(griddle.pieces, piece.ingredient) / plates
-    while piece.bites >> chops > share { chops += 1 }
+    portion = amount(griddle.pieces, piece.ingredient) / plates
+    while piece.bites >> chops > portion { chops += 1 }
   }
 
   chops

@@ -2,12 +2,12 @@ import random
 import ./daily
 import ./helpers { dated }
 import ./notation { write_strokes }
-import ./orders { menu, steps }
+import ./orders { steps, twelve }
 import ./par { Course, fewest_strokes }
 
 test "doing as the hints say serves any order, after a stroke of the player's own" {
   set_time_limit(120s)
-  order = menu[each(0..menu.size)]
+  order = twelve[each(0..twelve.size)]
   var played = order.recipe[..order.par() / 2] + steps("s41")
   for _ in 0..=order.par() {
     if order.is_served_by(played) { break }
@@ -21,13 +21,13 @@ test "doing as the hints say serves any order, after a stroke of the player's ow
 }
 
 test "a finish that isn't in the recipe is found, and burned food has none" {
-  expect for_game(menu[1], steps("sB1-sC2")) == :play(steps("x3")[0])
-  expect for_game(menu[1], steps("sC2-xA-xA-xA")) == :go_back(3)
+  expect for_game(twelve[1], steps("sB1-sC2")) == :play(steps("x3")[0])
+  expect for_game(twelve[1], steps("sC2-xA-xA-xA")) == :go_back(3)
 }
 
 test "off the recipe, a hint begins the shortest finish, if that's within par or three strokes" {
   set_time_limit(120s)
-  order = menu[each(2, 3, 4)]
+  order = twelve[each(2, 3, 4)]
   stroke = strokes.all[each(0..strokes.all.size)]
   if stroke == order.recipe[0] { return }
   griddle = order.start.after(stroke)
@@ -42,7 +42,7 @@ test "off the recipe, a hint begins the shortest finish, if that's within par or
 }
 
 fn hinted(id: Str, game: Str) -> Text {
-  order = menu.first_where(order => order.id == id) else panic("the test's order is misspelled")
+  order = twelve.first_where(order => order.id == id) else panic("the test's order is misspelled")
   match for_game(order, if game.is_empty() { [] } else { steps(game) }) {
     :play(stroke) => write_strokes([stroke])
     :go_back(count) => "undo {count}"
@@ -106,8 +106,8 @@ fn expect_right_hints(order: Order, seed: Int) {
 
 test "every griddle that can make par is hinted toward it, and so are games that stray from one" {
   set_time_limit(240s)
-  index = each(0..menu.size)
-  expect_right_hints(menu[index], index)
+  index = each(0..twelve.size)
+  expect_right_hints(twelve[index], index)
 }
 
 test "a week of daily orders is hinted in the same way" {

@@ -1,5 +1,5 @@
 import test_tabs { BrowserTab, css, wait }
-import ./orders { menu }
+import ./orders { twelve }
 import ./player {
   chop, hold, open_stall, play_hints, point, said, said_after_thought, thinking, untouched, written,
 }
@@ -30,10 +30,10 @@ test "each letter aims at its column, each number at its row, and H asks for a h
   expect said(tab) == "Try this: Chop column C." and tab.count(css(".beat")) == 0
 }
 
-test "the whole menu can be cooked from the keyboard" {
+test "all twelve can be cooked from the keyboard" {
   set_time_limit(240s)
   tab = open_stall()
-  for index, order in menu {
+  for index, order in twelve {
     if index > 0 { tab.press_in("Next order", "enter") }
     for stroke in order.recipe {
       for _ in 0..=stroke.reach() { tab.press(stroke.line().mark().lower_ascii()) }

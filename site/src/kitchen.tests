@@ -4,7 +4,7 @@ import test_tabs { BrowserTab, css }
 import ./daily
 import ./helpers { dated }
 import ./notation { write_strokes }
-import ./orders { menu }
+import ./orders { twelve }
 import ./player {
   calendar_day, chop, dish, notices, open_stall, pick, play_hints, point, said, standing, sweep,
   untouched, wait_until, written,
@@ -150,7 +150,7 @@ test "two tabs that serve different days both keep their stars and their days" {
 
 // Stores their scores as the page did before there were daily orders.
 fn serve_all_twelve(tab: BrowserTab) {
-  pars = menu.map(order => "\"{order.id}\":{order.par()}").join(",")
+  pars = twelve.map(order => "\"{order.id}\":{order.par()}").join(",")
   tab.store(:local, "scores", "\{\"fewest\":\{{pars}}}")
 }
 

@@ -7,7 +7,7 @@ import ./choices { Choice }
 import ./daily
 import ./days { Day }
 import ./notation { write_stroke }
-import ./orders { Order, menu }
+import ./orders { Order, twelve }
 import ./strokes { Stroke }
 
 pub type Damage = unknown_order | not_ready | unreadable_stroke
@@ -72,7 +72,7 @@ fn words_of(written: Str) -> List<Str> {
 
 fn find_order(name: Str, today: Date) -> Choice? {
   id = without_ending(name)
-  if menu.find_where(order => order.id == id) is some(index) { return :listed(index) }
+  if twelve.find_where(order => order.id == id) is some(index) { return :listed(index) }
   day = if id == "today" { Day.of(today) } else { daily.day_named(id) }
   :daily(try day)
 }

@@ -8,7 +8,7 @@ import ./dialog_frame { DialogFrame }
 import ./kitchen
 import ./meter { Swatch }
 import ./month_page { MonthPage }
-import ./orders { Order, menu }
+import ./orders { Order, twelve }
 import ./stars
 import ./wall_clock
 
@@ -37,9 +37,9 @@ pub view MenuCard() {
   if @is_open {
     <DialogFrame title="Tonight's orders" on.close={@is_open = false}>
       <DailyOrders/>
-      <hgroup><h3>"The twelve"</h3><p>"{@total} of {stars.most * menu.size} stars"</p></hgroup>
+      <hgroup><h3>"The twelve"</h3><p>"{@total} of {stars.most * twelve.size} stars"</p></hgroup>
       <div class="dishes">
-        for index, order in menu { <Dish index={index} order={order}/> }
+        for index, order in twelve { <Dish index={index} order={order}/> }
       </div>
     </DialogFrame>
   }
@@ -111,7 +111,7 @@ view Particulars(choice: Choice, order: Order) {
     if kitchen.all_scores.best(choice) is some(count) { " · best {count}" }
   </small>
   <span class="mix">
-    for share in order.shares() { <Swatch ingredient={share.ingredient}/> }
+    for portion in order.portions() { <Swatch ingredient={portion.ingredient}/> }
     <span class="stars" role="img" aria-label={stars.in_words(@earned)}>{stars.row(@earned)}</span>
   </span>
 }

@@ -6,8 +6,8 @@ import ./days { Day, first_day }
 import ./kitchen
 import ./stars
 
-// The nearest day that the calendar offers.
-fn within_reach(date: Date?, today: Day) -> Day {
+// The calendar offers the days from the first to today.
+fn nearest_offered(date: Date?, today: Day) -> Day {
   claim result <= today
 
   day = Day.of(date else today) else first_day
@@ -28,7 +28,7 @@ fn day_after_key(key: Str, from: Day, today: Day) -> Day? {
     :last => some(from.with_day(31))
   }
 
-  within_reach(wanted, today)
+  nearest_offered(wanted, today)
 }
 
 pub view MonthPage(today: Day, on.choose: (Day, PointerEvent)) {
@@ -36,7 +36,7 @@ pub view MonthPage(today: Day, on.choose: (Day, PointerEvent)) {
   var moved_to: Date? = if kitchen.choice is :daily(day) and day < today { day } else { none }
 
   // This picks the month, and is the one day that Tab stops at.
-  live cursor = within_reach(@moved_to, today)
+  live cursor = nearest_offered(@moved_to, today)
   live month = @cursor.year_month()
 
   fn press(event: KeyEvent) {

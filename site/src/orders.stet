@@ -1,4 +1,4 @@
-// The night's orders, from the easiest to the hardest.
+// What an order is, and the twelve that are always on the menu.
 import ./food { Ingredient }
 import ./grid { Flame }
 import ./griddle { Griddle, left_by }
@@ -17,18 +17,18 @@ pub data Order {
   recipe: List<Stroke>,
 }
 
-pub data Share { key ingredient: Ingredient, bites: Int }
+pub data Portion { key ingredient: Ingredient, bites: Int }
 
 pub fn Order.par(self) -> Int { @recipe.size }
 
 // What each plate has to get.
-pub fn Order.shares(self) -> List<Share> {
-  all = Ingredient.all.map(ingredient => Share {
+pub fn Order.portions(self) -> List<Portion> {
+  all = Ingredient.all.map(ingredient => Portion {
     ingredient,
     bites: amount(@start.pieces, ingredient) / @plates,
   })
 
-  all.filter(share => share.bites > 0)
+  all.filter(portion => portion.bites > 0)
 }
 
 pub fn Order.is_served_by(self, played: [Stroke]) -> Bool {
@@ -82,7 +82,8 @@ pub fn steps(text: Str) -> List<Stroke> {
   notation.read_strokes(text) else panic("an order's recipe is misspelled")
 }
 
-pub const menu: List<Order> = [
+// These go from the easiest to the hardest.
+pub const twelve: List<Order> = [
   Order {
     id: "plain",
     title: "Plain, for two",

@@ -1,22 +1,24 @@
 test "each recipe serves its order, on its last stroke and no sooner" {
-  order = menu[each(0..menu.size)]
+  order = twelve[each(0..twelve.size)]
   for count in 0..=order.par() {
     expect order.is_served_by(order.recipe[..count]) == (count == order.par())
   }
 }
 
-test "a served heap holds just the shares that its order lists" {
-  order = menu[each(0..menu.size)]
+test "a served heap holds just the portions that its order lists" {
+  order = twelve[each(0..twelve.size)]
   for heap in servings.heaps(order.start.after_all(order.recipe).pieces) {
-    expect order.shares().all(share => amount(heap.pieces, share.ingredient) == share.bites)
-    expect heap.pieces.sum(piece => piece.bites) == order.shares().sum(share => share.bites)
+    expect order.portions().all(portion => amount(heap.pieces, portion.ingredient) == portion.bites)
+    expect heap.pieces.sum(piece => piece.bites) == order.portions().sum(portion => portion.bites)
   }
 }
 
-test "no two orders share an id" { expect Set.of(menu.map(order => order.id)).size == menu.size }
+test "no two orders share an id" {
+  expect Set.of(twelve.map(order => order.id)).size == twelve.size
+}
 
 test "a game without a stroke ends where the others serve the order" {
-  plain = menu[0]
+  plain = twelve[0]
   expect plain.game_without(steps("xA"), 0).is_empty()
   expect plain.game_without(steps("xA-xE-xB"), 1) == steps("xA-xB")
 
@@ -40,7 +42,7 @@ test "taking out any stroke of a recipe with two slips gives the game that skips
   last_slip: u8,
 ) {
   set_time_limit(120s)
-  for order in menu {
+  for order in twelve {
     var tried = copy order.recipe
     tried.insert(Int(place) % order.par(), strokes.all[Int(slip) % strokes.all.size])
     tried.push(strokes.all[Int(last_slip) % strokes.all.size])

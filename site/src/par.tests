@@ -2,7 +2,7 @@
 import ./food { Bites }
 import ./grid { Index }
 import ./griddle { Griddle }
-import ./orders { Order, menu }
+import ./orders { Order, twelve }
 import ./pieces { Piece }
 import ./servings { can_serve }
 import ./strokes { Stroke }
@@ -79,6 +79,6 @@ fn fingerprint(all: [Piece]) -> Fingerprint {
 
 test "each order can be served in its par, and in no fewer strokes" {
   set_time_limit(120s)
-  order = menu[each(0..menu.size)]
+  order = twelve[each(0..twelve.size)]
   expect fewest_strokes(order.start, order.plates, order.par()) == order.par()
 }

@@ -1,5 +1,5 @@
 import test_tabs
-import ./orders { lay, menu, steps }
+import ./orders { lay, steps, twelve }
 import ./player { drawn_in_row, hold, open_stall, point }
 
 fn previewed(layout: Str, stroke: Str) -> Text {
@@ -20,7 +20,7 @@ test "a piece is previewed even if it will land on one that's just like it" {
 }
 
 test "a piece is previewed just where the stroke goes on to put it" {
-  griddle = menu[11].start.after_all(menu[11].recipe[..3])
+  griddle = twelve[11].start.after_all(twelve[11].recipe[..3])
   stroke = strokes.all[each(0..strokes.all.size)]
   played = arrange(griddle.after(stroke).pieces).map(pose => (pose.piece.ingredient, pose.at))
   expect landings(griddle, stroke).all(pose => played.has((pose.piece.ingredient, pose.at)))

@@ -2,7 +2,7 @@
 import json { Json }
 import ./choices { Choice }
 import ./daily
-import ./orders { menu }
+import ./orders { twelve }
 import ./stars
 
 pub data Scores { fewest: Map<Text, Int> = Map() }
@@ -35,12 +35,12 @@ pub fn Scores.stars(self, choice: Choice) -> Int {
 }
 
 pub fn Scores.listed_stars(self) -> Int {
-  List.filled_by(menu.size, index => @stars(:listed(index))).sum()
+  List.filled_by(twelve.size, index => @stars(:listed(index))).sum()
 }
 
 pub fn Scores.daily_stars(self) -> Int {
   @fewest.keys().filter_map(daily.day_named).sum(day => @stars(:daily(day)))
 }
 
-// The place on the menu of the first order that's still to be served.
-pub fn Scores.first_unserved(self) -> Int? { menu.find_where(order => not @fewest.has(order.id)) }
+// The place among the twelve of the first order that's still to be served.
+pub fn Scores.first_unserved(self) -> Int? { twelve.find_where(order => not @fewest.has(order.id)) }

@@ -13,9 +13,9 @@ test "a score is kept for the order that was played, and for no other" {
   expect [0, 1, 2].map(index => scores.stars(:listed(index))) == [3, 2, 0]
 }
 
-test "the first unserved order is the first gap in the menu, if there is one" {
+test "the first unserved order is the first gap in the twelve, if there is one" {
   var scores = Scores {}
-  for index in 1..menu.size { scores.record(:listed(index), 9) }
+  for index in 1..twelve.size { scores.record(:listed(index), 9) }
   expect scores.first_unserved() == 0
   scores.record(plain, 9)
   expect scores.first_unserved() is none

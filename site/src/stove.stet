@@ -6,7 +6,7 @@ import ./board { Board }
 import ./head_cook
 import ./kitchen
 import ./menu_card
-import ./orders { menu }
+import ./orders { twelve }
 import ./sharing
 import ./stage
 import ./tally { Tally }
@@ -64,7 +64,7 @@ view ServedControls() {
   if kitchen.choice is :daily(day) and kitchen.all_scores.best(kitchen.choice) is some(best) {
     <button on.click={sharing.challenge(day, best)}><Icon name={icons.swords}/>"Challenge"</button>
   }
-  if kitchen.choice is :listed(index) and index + 1 < menu.size {
+  if kitchen.choice is :listed(index) and index + 1 < twelve.size {
     <button class="primary" on.click={kitchen.open_order(:listed(index + 1))}>
       "Next order"<Icon name={icons.arrow_right}/>
     </button>

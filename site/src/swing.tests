@@ -1,12 +1,12 @@
 import ./grid
-import ./orders { menu }
+import ./orders { twelve }
 
 fn is_near(one: Pose, other: Pose) -> Bool {
   one.piece == other.piece and (one.at.x - other.at.x).hypot(one.at.y - other.at.y) < 0.001
 }
 
 test "a swing starts from the griddle as it was, and ends on the griddle that the rules give" {
-  before = menu[11].start.after_all(menu[11].recipe[..3])
+  before = twelve[11].start.after_all(twelve[11].recipe[..3])
   stroke = strokes.all[each(0..strokes.all.size)]
   first = Swing { before, stroke }.poses()
   expect first.all(pose => arrange(before.pieces).any(source => is_near(pose, source)))
@@ -16,7 +16,11 @@ test "a swing starts from the griddle as it was, and ends on the griddle that th
 }
 
 test "a sweep's blades start outside the lines that it takes, and stop at the rim" {
-  swing = Swing { before: menu[0].start, stroke: :sweep(grid.Line { axis: :column, index: 1 }, 2) }
+  swing = Swing {
+    before: twelve[0].start,
+    stroke: :sweep(grid.Line { axis: :column, index: 1 }, 2),
+  }
+
   expect Hand.all.map(hand => swing.blade(hand).at.x) == [64.0, 544.0]
   expect Hand.all.map(hand => Swing { ..swing, progress: 1.0 }.blade(hand).at.x) == [184.0, 304.0]
 }

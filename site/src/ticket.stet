@@ -5,7 +5,7 @@ import ./food { Ingredient }
 import ./kitchen
 import ./link_notice { LinkNotice }
 import ./meter { Swatch }
-import ./orders { menu }
+import ./orders { twelve }
 import ./servings
 
 fn cooking_time(ingredient: Ingredient) -> Text {
@@ -22,7 +22,7 @@ pub view Ticket() {
     <div class="paper heading">
       <LinkNotice/>
       match kitchen.choice {
-        :listed(index) => <small>"Order {index + 1} of {menu.size}"</small>
+        :listed(index) => <small>"Order {index + 1} of {twelve.size}"</small>
         :daily(day) => <small class="dated">{days.with_weekday(day)}</small>
       }
       <h2>{kitchen.order.title}</h2>
@@ -30,12 +30,12 @@ pub view Ticket() {
     </div>
     <div class="paper recipe">
       <h3>"{kitchen.order.plates} plates, each with" <span>"Heat"</span></h3>
-      <ul class="shares">
-        for share in kitchen.order.shares() {
+      <ul class="portions">
+        for portion in kitchen.order.portions() {
           <li>
-            <Swatch ingredient={share.ingredient}/>
-            <b>"{share.bites} {share.ingredient.name}"</b>
-            <span class="time">{cooking_time(share.ingredient)}</span>
+            <Swatch ingredient={portion.ingredient}/>
+            <b>"{portion.bites} {portion.ingredient.name}"</b>
+            <span class="time">{cooking_time(portion.ingredient)}</span>
           </li>
         }
       </ul>

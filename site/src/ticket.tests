@@ -1,14 +1,15 @@
 import test_tabs { css }
 import ./player { chop, open_stall, sweep }
 
-test "the ticket lists each plate's share, and ticks off what's done" with test_tabs {
+test "the ticket lists each plate's portion, and ticks off what's done" with test_tabs {
   tab = open_stall()
   chop(tab, "C")
   expect tab.texts(css(".checks .met"))
     == ["2 heaps", "Same mixture", "Nothing raw", "Nothing burned"]
   tab.click("Next order")
   expect tab.is_visible("Order 2 of 12")
-  expect tab.texts(css(".shares b, .shares .time")) == ["4 roti", "1–4 steps", "2 egg", "2–3 steps"]
+  expect tab.texts(css(".portions b, .portions .time"))
+    == ["4 roti", "1–4 steps", "2 egg", "2–3 steps"]
   sweep(tab, "E3", "D3")
   for _ in 0..3 { chop(tab, "1") }
   chop(tab, "3")
