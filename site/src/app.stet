@@ -1,4 +1,3 @@
-import browser
 import icons { Icon }
 import widgets/toasts
 import widgets/tooltips
@@ -39,25 +38,11 @@ claim never uses streaks.CountedDays.record_serving except [kitchen.strike, kitc
 claim never uses kitchen.strike except [aiming.release, aiming.strike_poised]
 claim never uses kitchen.take_out except [tally.take_out]
 
-// How far down the page the window reaches. The page never gets shorter than this, since the
-// browser would then scroll it, and the buttons would move under the pointer.
-var reach = 0.0
-
-task follow_scroll {
-  loop {
-    await Window.wait_for(["scroll", "resize"])
-
-    // A phone can be pulled past the page's end, which mustn't make the page longer.
-    height = F64(document.document_element.scroll_height)
-    @reach = min(window.scroll_y + F64(window.inner_height), height)
-  }
-}
-
 view Page() {
   <div
     class="stall dark"
     role="presentation"
-    style.min-height="max(100dvh, {@reach}px)"
+    style.min-height="max(100dvh, {stove.least_page_height}px)"
     on.keydown={keys.press(event)}
     on.click={tally.put_offer_away()}
   >

@@ -1,4 +1,5 @@
 // The griddle, with the advice and the buttons under it.
+import browser
 import icons { Icon }
 import ./advice
 import ./aiming
@@ -34,6 +35,20 @@ pub view Stove() {
       <Tally/>
     </div>
   </section>
+}
+
+// The page never ends above the window's bottom edge, since the browser would then scroll it, and
+// these buttons would move under the pointer.
+pub var least_page_height = 0.0
+
+task follow_scroll {
+  loop {
+    await Window.wait_for(["scroll", "resize"])
+
+    // A phone can be pulled past the page's end, which mustn't make the page longer.
+    height = F64(document.document_element.scroll_height)
+    @least_page_height = min(window.scroll_y + F64(window.inner_height), height)
+  }
 }
 
 view Controls() {
