@@ -24,25 +24,35 @@ pub const listed: List<Command<Wish>> = [
 
 var listener = shortcuts.Listener()
 
-// Enter is left for the button that has the focus, unless the blades hover and there's no offer.
-live commands = aiming_commands + listed.filter(command => match command.id {
-  :strike => aiming.poised is not none and tally.offered is none
-  :cancel => aiming.can_put_down or tally.offered is not none
+pub fn press(event: KeyEvent) {
+  if tally.offered is none { press_in_play(event) } else { press_during_offer(event) }
+}
+
+// Enter is left for the button that has the focus, unless the blades hover.
+live commands_in_play = aiming_commands + listed.filter(command => match command.id {
+  :strike => aiming.poised is not none
+  :cancel => aiming.can_put_down
   else => true
 })
 
-pub fn press(event: KeyEvent) {
-  wish = @listener.press(event, @commands) else return
+fn press_in_play(event: KeyEvent) {
+  wish = @listener.press(event, @commands_in_play) else return
 
-  // An Enter that's still held may have been meant for a button in the offer or the menu.
+  // An Enter that's still held may have been meant for a button that it has already pressed.
   if wish == :strike and event.repeat { return }
+  grant(wish)
+}
 
-  // The offer may be covering the advice, so any wish puts it away. Escape then does nothing more.
-  if tally.offered is not none {
-    tally.put_offer_away()
-    if wish == :cancel { return }
-  }
+// Enter is always left for the button that has the focus. The offer may be covering the advice, so
+// any other wish puts it away, and Escape then does nothing more.
+fn press_during_offer(event: KeyEvent) {
+  commands = aiming_commands + listed.filter(command => command.id != :strike)
+  wish = @listener.press(event, commands) else return
+  tally.put_offer_away()
+  if wish != :cancel { grant(wish) }
+}
 
+fn grant(wish: Wish) {
   match wish {
     :aim(line) => aiming.aim_at(line)
     :strike => aiming.strike_poised()
