@@ -55,10 +55,6 @@ pub fn Line.shifted(self, steps: Int) -> Line {
 pub type Flame = low | medium | high
 
 pub fn Flame.heats(self, square: Square) -> Bool {
-  // The center is always hot, and the squares along the rim never are.
-  claim if square.column == 2 and square.row == 2 { result }
-  claim if result { 1 <= square.column <= 3 and 1 <= square.row <= 3 }
-
   spec is_inner = 1 <= square.column <= 3 and 1 <= square.row <= 3
   claim result == match self {
     :low => square.column == 2 and square.row == 2

@@ -12,10 +12,7 @@ pub fn Scores.record(edit self, choice: Choice, stroke_count: Int) {
   spec id = choice.id()
   claim @fewest.get(id) == min(stroke_count, (old @fewest).get(id) else stroke_count)
 
-  // Playing again never costs anyone a score.
-  claim every other, before in old @fewest { @fewest.get(other) is some(now) and now <= before }
-
-  // No other order gains a score, or a better one.
+  // No other order's score changes.
   claim every other: Text {
     if other != id { @fewest.get(other) == (old @fewest).get(other) }
   }
