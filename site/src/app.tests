@@ -1,7 +1,16 @@
 import test_tabs { css }
-import ./player { open_stall }
+import ./player { chop, open_stall, said, sweep }
 
 with test_tabs
+
+test "the README's first order is served as it says" {
+  tab = open_stall("/?order=egg")
+  expect tab.is_visible("Egg kottu")
+  sweep(tab, "A3", "C3")
+  chop(tab, "C")
+  expect said(tab) == "Served in 2 strokes, like the head cook!"
+  expect tab.address() == "/?order=egg&strokes=sC2-xC"
+}
 
 test "the page fits a phone, a tablet and a small laptop" {
   set_time_limit(120s)
